@@ -1,0 +1,3 @@
+// The imperfect shuffles that real hands produce, and measures of how much order they leave behind.
+
+pub module
