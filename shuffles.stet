@@ -1,3 +1,8 @@
 // The imperfect shuffles that real hands produce, and measures of how much order they leave behind.
 
 pub module
+
+import ./moves
+
+pub type Move = moves.Move
+pub type Packet = moves.Packet
