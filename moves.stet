@@ -4,18 +4,29 @@
 // One of the two packets that a deck is cut into for a riffle.
 pub type Packet = top | bottom
 
+// How many items were dropped together.
+pub type ClumpSize = Size where it >= 1
+
+pub type PileCount = Size where it >= 1
+
 pub type Move =
   // This many items went from the top to the bottom.
   | cut(Size)
   // The packet that each place in the riffled deck was filled from, starting at the top. The top
   // packet had as many items as there are `:top`s.
   | riffle(List<Packet>)
+  // Clumps of these sizes were slid off the top, and each landed on the one before.
+  | overhand(List<ClumpSize>)
+  // Clumps of these sizes were dealt from the top onto each pile in turn. The piles were then
+  // stacked with the first one on top.
+  | pile_deal(PileCount, List<ClumpSize>)
 
 // Whether the move could have been made on a deck of this size.
 pub fn Move.fits(self, size: Size) -> Bool {
   match self {
     :cut(count) => count <= size
     :riffle(sources) => sources.size == size
+    :overhand(clumps) | :pile_deal(_, clumps) => clumps.sum(clump => i128(clump)) == size
   }
 }
 
@@ -28,6 +39,8 @@ pub fn Move.made_on(self, deck: [Size]) -> List<Size> {
   match self {
     :cut(count) => deck[count..] + deck[..count]
     :riffle(sources) => interleave(deck, sources)
+    :overhand(clumps) => deal(deck, 1, clumps)
+    :pile_deal(pile_count, clumps) => deal(deck, pile_count, clumps)
   }
 }
 
@@ -59,6 +72,36 @@ fn interleave(deck: [Size], sources: [Packet]) -> List<Size> {
   }
 
   riffled
+}
+
+fn deal(deck: [Size], pile_count: PileCount, clumps: [ClumpSize]) -> List<Size> {
+  proved require clumps.sum() == deck.size
+  claim is_permutation(result, deck)
+
+  // Each pile is listed from its bottom, so that it grows at the end. Piles that would stay empty
+  // are left out, since there may be any number of them.
+  var piles = List.filled(min(pile_count, clumps.size), List<Size>()), dealt = 0
+  for turn, clump in clumps {
+    invariant dealt == clumps[..turn].sum()
+    invariant piles.size == min(pile_count, clumps.size)
+    invariant every item: Size {
+      piles.sum(pile => pile.count_of(item)) == deck[..dealt].count_of(item)
+    }
+
+    piles[turn % pile_count].append(deck[dealt..dealt + clump].reversed())
+    dealt += clump
+  }
+
+  var stacked = List<Size>()
+  for at, pile in piles {
+    invariant every item: Size {
+      stacked.count_of(item) == piles[..at].sum(each => each.count_of(item))
+    }
+
+    stacked.append(pile.reversed())
+  }
+
+  stacked
 }
 
 // Pulling the two packets back out of the riffled deck, and stacking them, gives the deck again.

@@ -21,3 +21,31 @@ test "a cut or a riffle has to fit the deck" {
   expect Move.cut(6).fits(6) and not Move.cut(7).fits(6)
   expect [0, 1, 2].filter(size => Move.riffle([:top]).fits(size)) == [1]
 }
+
+test "an overhand shuffle reverses the clumps, but not the items in them" {
+  expect Move.overhand([2, 1, 3]).made_on(deck) == [3, 4, 5, 2, 0, 1]
+  expect Move.overhand(List.filled(6, 1)).made_on(deck) == deck.reversed()
+  expect Move.overhand([6]).made_on(deck) == deck
+}
+
+test "a pile deal goes round the piles, and stacks them with the first on top" {
+  expect Move.pile_deal(2, List.filled(6, 1)).made_on(deck) == [4, 2, 0, 5, 3, 1]
+  expect Move.pile_deal(4, List.filled(6, 1)).made_on(deck) == [4, 0, 5, 1, 2, 3]
+}
+
+test "items that stick together in a pile deal land in their order" {
+  expect Move.pile_deal(2, [1, 2, 2, 1]).made_on(deck) == [3, 4, 0, 5, 1, 2]
+}
+
+test "a deal into more piles than there are items changes nothing" {
+  expect Move.pile_deal(each(6, 7, 1 << 56), List.filled(6, 1)).made_on(deck) == deck
+  expect Move.pile_deal(3, []).made_on([]).is_empty()
+}
+
+test "clumps have to add up to the deck" {
+  expect [2, 3, 4].filter(size => Move.overhand([1, 2]).fits(size)) == [3]
+  expect [2, 3, 4].filter(size => Move.pile_deal(2, [1, 2]).fits(size)) == [3]
+
+  // These add up to 2^64, which is 0 if the sum wraps.
+  expect not Move.overhand(List.filled(256, 1 << 56)).fits(0)
+}

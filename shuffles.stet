@@ -6,3 +6,5 @@ import ./moves
 
 pub type Move = moves.Move
 pub type Packet = moves.Packet
+pub type ClumpSize = moves.ClumpSize
+pub type PileCount = moves.PileCount
