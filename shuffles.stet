@@ -3,8 +3,11 @@
 pub module
 
 import ./moves
+import ./records
 
 pub type Move = moves.Move
 pub type Packet = moves.Packet
 pub type ClumpSize = moves.ClumpSize
 pub type PileCount = moves.PileCount
+pub type Record = records.Record
+pub type WrongSize = records.WrongSize

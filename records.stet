@@ -1,0 +1,77 @@
+// The record of a shuffle, which can repeat it on any items, or undo it.
+
+import ./moves { Move }
+import ./orders
+
+pub type Record {
+  pub readonly moves: List<Move>,
+  // For each place after the moves, the place that its item had before them. The top is 0.
+  pub readonly order: List<Size>,
+}
+  claim orders.is_order(@order)
+
+pub Record is Equal
+
+// A move or a list of items is for another number of items than the record is.
+pub data WrongSize { record_size: Size }
+
+pub WrongSize is Shown {
+  fn text(self) -> Text {
+    "this doesn't fit a record of {@record_size.with_noun("item", "items")}"
+  }
+}
+
+// Returns a record of `size` items that haven't been moved yet.
+pub fn Record.new(size: Size) -> Record {
+  claim result.moves.is_empty() and result.order == range_list(0, size)
+
+  Record { moves: [], order: List<Size>.filled_by(size, place => place) }
+}
+
+// Makes one more move. Use it to replay moves one at a time, or to record moves of your own.
+pub fn Record.add(edit self, take move: Move) fails WrongSize {
+  claim fails == not (old move).fits(old @order.size)
+  claim if fails { identical(self, old self) }
+  claim if succeeds {
+    @moves == old @moves + [old move] and is_permutation(@order, old @order)
+  }
+
+  claim if succeeds and old move is :riffle(sources) {
+    moves.keeps_packets_in_order(old @order, sources, @order)
+  }
+
+  if not move.fits(@order.size) { fail WrongSize { record_size: @order.size } }
+  @order = move.made_on(@order)
+  @moves.push(move)
+}
+
+// Returns the items as the recorded moves leave them.
+pub fn Record.apply<T>(self, take items: List<T>) -> List<T> fails WrongSize {
+  claim fails == (old items.size != @order.size)
+  claim if succeeds {
+    is_permutation(result, old items) and @turns(old items, result)
+  }
+
+  if items.size != @order.size { fail WrongSize { record_size: @order.size } }
+  orders.send_to(edit items, orders.inverse(@order), @order)
+  items
+}
+
+// Reverses the recorded moves, and so returns shuffled items in their original order.
+pub fn Record.undo<T>(self, take items: List<T>) -> List<T> fails WrongSize {
+  claim fails == (old items.size != @order.size)
+  claim if succeeds {
+    is_permutation(result, old items) and @turns(result, old items)
+  }
+
+  if items.size != @order.size { fail WrongSize { record_size: @order.size } }
+  orders.send_to(edit items, @order, orders.inverse(@order))
+  items
+}
+
+// Whether the recorded moves turn `before` into `after`.
+pub spec fn Record.turns<T: Exact>(self, before: [T], after: [T]) -> Bool {
+  before.size == @order.size and after.size == @order.size and every place, origin in @order {
+    origin < before.size and identical(after[place], before[origin])
+  }
+}
