@@ -31,7 +31,7 @@ pub fn Move.fits(self, size: Size) -> Bool {
 }
 
 // Returns the deck as it is after the move.
-pub fn Move.made_on(self, deck: [Size]) -> List<Size> {
+internal fn Move.made_on(self, deck: [Size]) -> List<Size> {
   proved require @fits(deck.size)
   claim is_permutation(result, deck)
   claim if self is :riffle(sources) { keeps_packets_in_order(deck, sources, result) }

@@ -1,0 +1,110 @@
+// The steps of a routine, and how hands turn each one into a move, with the help of random numbers.
+
+import ./moves { ClumpSize, Move, Packet, PileCount }
+
+// A percentage, from 0 for the neatest hands to 100 for the clumsiest.
+pub type Clumsiness = Int where 0 <= it <= 100
+
+// In every step but a cut, clumsiness is the chance that an item sticks to the one before it, so
+// that the two fall together and keep their order.
+pub type Step =
+  // Cuts in the middle at 0, and up to that percentage of the way from there to either end. Each
+  // packet gets at least one item, if there are two.
+  | cut(Clumsiness)
+  // At 0, this is the ideal riffle. Clumsier hands drop longer clumps, and cut less evenly.
+  | riffle(Clumsiness)
+  // At 0, this slides off one item at a time. At 80, it slides off five on average.
+  | overhand(Clumsiness)
+  // Deals onto this many piles in turn, and stacks them with the first on top.
+  | pile_deal(PileCount, Clumsiness)
+
+// The source of random numbers was asked for one from 0 to `limit - 1`, and gave another.
+pub data BadRandomNumber { number: Int, limit: Int }
+
+pub BadRandomNumber is Shown {
+  fn text(self) -> Text {
+    "the random number {@number} isn't at least 0 and below {@limit}"
+  }
+}
+
+// Chooses the move that the hands make when they try this step on `size` items.
+internal fn Step.choose_move<E>(self, size: Size, below: fn(Int) -> Int fails E) -> Move {
+  claim if succeeds { result.fits(size) and @allows(result) }
+
+  match self {
+    :cut(clumsiness) => :cut(choose_cut(size, clumsiness, below))
+    :riffle(clumsiness) => :riffle(choose_packets(size, clumsiness, below))
+    :overhand(clumsiness) => :overhand(choose_clumps(size, clumsiness, below))
+    :pile_deal(piles, clumsiness) => :pile_deal(piles, choose_clumps(size, clumsiness, below))
+  }
+}
+
+// Whether the move is of the kind that the step asks for.
+pub spec fn Step.allows(self, move: Move) -> Bool {
+  match self {
+    :cut(_) => move is :cut(_)
+    :riffle(_) => move is :riffle(_)
+    :overhand(_) => move is :overhand(_)
+    :pile_deal(piles, _) => move is :pile_deal(dealt_piles, _) and dealt_piles == piles
+  }
+}
+
+fn choose_cut<E>(size: Size, clumsiness: Clumsiness, below: fn(Int) -> Int fails E) -> Size {
+  claim if succeeds {
+    if size < 2 { result == 0 } else { 0 < result < size }
+  }
+
+  if size < 2 { return 0 }
+  half = size / 2
+  smallest_packet = half - (half - 1) * clumsiness / 100
+  largest_packet = size - smallest_packet
+  smallest_packet + draw(largest_packet - smallest_packet + 1, below)
+}
+
+// Tossing a coin for each place is the same as the usual account of an ideal riffle: a binomial
+// cut, and then drops from each packet in proportion to its size. Here it's one toss for a clump.
+fn choose_packets<E>(
+  size: Size,
+  clumsiness: Clumsiness,
+  below: fn(Int) -> Int fails E,
+) -> List<Packet> {
+  claim if succeeds { result.size == size }
+
+  var sources = List<Packet>()
+  for clump in choose_clumps(size, clumsiness, below) {
+    sources.grow_by(clump, if draw(2, below) == 0 { :top } else { :bottom })
+  }
+
+  sources
+}
+
+fn choose_clumps<E>(
+  size: Size,
+  clumsiness: Clumsiness,
+  below: fn(Int) -> Int fails E,
+) -> List<ClumpSize> {
+  claim if succeeds { result.sum() == size }
+
+  var clumps = List<ClumpSize>()
+  for at in 0..size {
+    invariant clumps.sum() == at
+
+    if at > 0 and sticks(clumsiness, below) { clumps[clumps.size - 1] += 1 } else { clumps.push(1) }
+  }
+
+  clumps
+}
+
+// Neat hands use no number here, so that an ideal riffle can be driven by coin tosses alone.
+fn sticks<E>(clumsiness: Clumsiness, below: fn(Int) -> Int fails E) -> Bool {
+  clumsiness > 0 and draw(100, below) < clumsiness
+}
+
+fn draw<E>(limit: Int, below: fn(Int) -> Int fails E) -> Int {
+  claim if succeeds { 0 <= result < limit }
+
+  if limit == 1 { return 0 }
+  number = below(limit)
+  if not (0 <= number < limit) { fail BadRandomNumber { number, limit } }
+  number
+}
