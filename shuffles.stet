@@ -15,3 +15,47 @@ pub type WrongSize = records.WrongSize
 pub type Step = steps.Step
 pub type Clumsiness = steps.Clumsiness
 pub type BadRandomNumber = steps.BadRandomNumber
+
+pub data Shuffled<T> { items: List<T>, record: Record }
+
+// Performs each step of a routine on the items, whose first is the top one. `below(n)` supplies the
+// random numbers, and has to return one from 0 to `n - 1`, each equally likely.
+//
+//     var rng = random.new(seed)
+//     shuffled = shuffles.perform([:riffle(20), :cut(30)], cards, n => rng.below(n))
+pub fn perform<T, E>(
+  routine: [Step],
+  take items: List<T>,
+  below: fn(Int) -> Int fails E,
+) -> Shuffled<T> fails E | BadRandomNumber {
+  claim if succeeds { is_permutation(result.items, old items) }
+  claim if succeeds { result.record.turns(old items, result.items) }
+  claim if succeeds { follows(routine, result.record.moves) }
+
+  record = plan(routine, items.size, below)
+  Shuffled {
+    items: record.apply(items) catch _ { panic("the plan is for this many items") },
+    record,
+  }
+}
+
+// Returns the record that `perform` would for `size` items, without needing the items.
+pub fn plan<E>(routine: [Step], size: Size, below: fn(Int) -> Int fails E) -> Record
+    fails E | BadRandomNumber {
+  claim if succeeds { result.order.size == size and follows(routine, result.moves) }
+
+  var record = Record.new(size)
+  for at, step in routine {
+    invariant record.order.size == size and follows(routine[..at], record.moves)
+
+    move = step.choose_move(size, below)
+    record.add(move) catch _ { panic("the move was chosen for this many items") }
+  }
+
+  record
+}
+
+// Whether there's one move for each step, of the kind that it asks for.
+spec fn follows(routine: [Step], made: [Move]) -> Bool {
+  made.size == routine.size and every at, step in routine { step.allows(made[at]) }
+}

@@ -1,0 +1,26 @@
+// Laws about several calls. This file is only here for its proofs, and users can't import it.
+//
+// A generic function is proved for the types and closures that it's given. So the random numbers
+// here come from a list that may hold anything, and may run out.
+
+import ./shuffles { Step }
+
+pub data OutOfNumbers {}
+
+// Reversing a routine's record never fails, and restores the original order.
+pub fn undo_restores(routine: [Step], items: List<Text>, take numbers: List<Int>) -> Bool {
+  claim if succeeds { result }
+
+  shuffled = shuffles.perform(routine, items, _ => numbers.pop() else fail OutOfNumbers {})
+  restored = shuffled.record.undo(shuffled.items) catch _ { return false }
+  restored == items
+}
+
+// Applying a routine's record to the original items never fails, and repeats the shuffle.
+pub fn apply_repeats(routine: [Step], items: List<Text>, take numbers: List<Int>) -> Bool {
+  claim if succeeds { result }
+
+  shuffled = shuffles.perform(routine, items, _ => numbers.pop() else fail OutOfNumbers {})
+  repeated = shuffled.record.apply(items) catch _ { return false }
+  repeated == shuffled.items
+}

@@ -1,0 +1,115 @@
+import random
+import shuffles { Move, Step }
+
+// A plain model of the moves, which handles the cards as a person at a table would.
+fn by_hand(move: Move, take deck: List<u8>) -> List<u8> {
+  match move {
+    :cut(count) => {
+      for _ in 0..count { deck.push(deck.remove(0)) }
+      deck
+    }
+    :riffle(sources) => {
+      // The cards fall from the bottom of each packet.
+      var bottom = deck.split_off(sources.count(source => source == :top)), fallen = List<u8>()
+      for source in sources.reversed() {
+        card = if source == :top { deck.pop() } else { bottom.pop() }
+        fallen.insert(0, card else panic("that packet is empty"))
+      }
+
+      fallen
+    }
+    :overhand(clumps) => {
+      var other_hand = List<u8>()
+      for clump in clumps {
+        for depth in 0..clump { other_hand.insert(depth, deck.remove(0)) }
+      }
+
+      other_hand
+    }
+    :pile_deal(pile_count, clumps) => {
+      var piles = Map<Int, List<u8>>(), pile = 0
+      for clump in clumps {
+        for depth in 0..clump { piles.get_or_insert(pile, []).insert(depth, deck.remove(0)) }
+        pile = if pile + 1 == pile_count { 0 } else { pile + 1 }
+      }
+
+      piles.values().flat_map(cards => cards)
+    }
+  }
+}
+
+test "making the recorded moves by hand gives the same deck" (
+  routine: List<Step>,
+  cards: List<u8>,
+  seed: Int,
+) {
+  var rng = random.new(seed)
+  shuffled = shuffles.perform(routine, cards, n => rng.below(n))
+  expect shuffled.record.moves.size == routine.size
+
+  var deck = copy cards
+  for move in shuffled.record.moves { deck = by_hand(move, deck) }
+  expect shuffled.items == deck
+}
+
+test "a routine keeps its items, and its record restores their order" (
+  routine: List<Step>,
+  items: List<Text?>,
+  seed: Int,
+) {
+  var rng = random.new(seed)
+  shuffled = shuffles.perform(routine, items, n => rng.below(n))
+  expect shuffled.items.size == items.size
+  for item in items {
+    expect shuffled.items.count(each => each == item) == items.count(each => each == item)
+  }
+
+  expect shuffled.record.undo(shuffled.items) == items
+}
+
+test "the same numbers give the same record, whatever the items" (
+  routine: List<Step>,
+  items: List<Text>,
+  seed: Int,
+) {
+  var first = random.new(seed), second = random.new(seed)
+  shuffled = shuffles.perform(routine, items, n => first.below(n))
+  expect shuffled.record == shuffles.plan(routine, items.size, n => second.below(n))
+}
+
+test "an empty routine, or a deck too small to shuffle, changes nothing" {
+  var rng = random.new(1)
+  expect shuffles.perform<Int>([], [3, 1, 2], n => rng.below(n)).items == [3, 1, 2]
+
+  clumsiness = each(0, 50, 100)
+  routine: List<Step> = [
+    :cut(clumsiness),
+    :riffle(clumsiness),
+    :overhand(clumsiness),
+    :pile_deal(3, clumsiness),
+  ]
+
+  items = List.filled(each(0, 1), 7)
+  expect shuffles.perform(routine, items, n => rng.below(n)).items == items
+}
+
+data OutOfTosses {}
+
+test "coin tosses can drive an ideal riffle, until they run out" {
+  var tosses = Deque<Int>()
+  for toss in [1, 0, 0, 1, 1] { tosses.push_back(toss) }
+
+  cards: List<Text> = ["A", "2", "3", "4"]
+  shuffled = shuffles.perform([:riffle(0)], cards, _ => tosses.pop_front() else fail OutOfTosses {})
+  expect shuffled.items == ["3", "A", "2", "4"]
+  expect shuffles.perform(
+    [:riffle(0)],
+    cards,
+    _ => tosses.pop_front() else fail OutOfTosses {},
+  ) fails OutOfTosses {}
+}
+
+test "a source that counts from 1 is refused" {
+  expect shuffles.plan([:riffle(0)], 4, n => n) fails shuffles.BadRandomNumber(bad)
+    and "{bad}" == "the random number 2 isn't at least 0 and below 2"
+}
