@@ -2,6 +2,7 @@
 
 import ./moves { Move }
 import ./orders
+import ./survivors { Survivors }
 
 pub type Record {
   pub readonly moves: List<Move>,
@@ -68,6 +69,9 @@ pub fn Record.undo<T>(self, take items: List<T>) -> List<T> fails WrongSize {
   orders.send_to(edit items, @order, orders.inverse(@order))
   items
 }
+
+// Counts the runs and the neighbors that survived the moves.
+pub fn Record.survivors(self) -> Survivors { survivors.count_in(@order) }
 
 // Whether the recorded moves turn `before` into `after`.
 pub spec fn Record.turns<T: Exact>(self, before: [T], after: [T]) -> Bool {

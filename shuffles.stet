@@ -5,6 +5,7 @@ pub module
 import ./moves
 import ./records
 import ./steps
+import ./survivors
 
 pub type Move = moves.Move
 pub type Packet = moves.Packet
@@ -15,6 +16,7 @@ pub type WrongSize = records.WrongSize
 pub type Step = steps.Step
 pub type Clumsiness = steps.Clumsiness
 pub type BadRandomNumber = steps.BadRandomNumber
+pub type Survivors = survivors.Survivors
 
 pub data Shuffled<T> { items: List<T>, record: Record }
 
