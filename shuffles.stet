@@ -2,6 +2,7 @@
 
 pub module
 
+import ./distances { OrderCounts }
 import ./moves
 import ./records
 import ./steps
@@ -55,6 +56,14 @@ pub fn plan<E>(routine: [Step], size: Size, below: fn(Int) -> Int fails E) -> Re
   }
 
   record
+}
+
+// Returns how far `riffles` ideal riffles of `size` different items are from a uniform shuffle,
+// from 0 to 1. That's the total variation distance: the most that any event's probability differs
+// between the two. The result is the nearest F64 to the exact value. Its time grows with about the
+// cube of the size.
+pub fn riffle_distance(size: Size, riffles: Size) -> F64 {
+  OrderCounts.new(size).distance_after(riffles)
 }
 
 // Whether there's one move for each step, of the kind that it asks for.

@@ -1,0 +1,65 @@
+// How far repeated ideal riffles are from a uniform shuffle, by the formula in Bayer and Diaconis,
+// "Trailing the Dovetail Shuffle to its Lair" (1992). After k riffles of n items, an order with r
+// rising sequences has the probability C(2^k + n - r, n) / 2^(k n).
+//
+// The distance is a sum of tiny differences between huge numbers, so it's worked out in exact
+// integers, and rounded once at the end.
+
+import big { Integer }
+
+// The distance is at most n^2 / 2^(k + 1), and n is at most 2^56. So after this many riffles it's
+// nearer to 0 than to any other F64.
+const riffles_that_round_to_zero = 1200
+
+// What the formula needs that depends only on the size of the deck.
+pub type OrderCounts {
+  size: Size,
+  // The number of orders, which is the factorial of the size.
+  total: Integer,
+  // The Eulerian numbers: how many orders have 1 rising sequence, how many have 2, and so on.
+  by_sequences: List<Integer>,
+}
+
+pub fn OrderCounts.new(size: Size) -> OrderCounts {
+  var counts: List<Integer> = [Integer.from_int(1)]
+  for items in 2..=size {
+    // Each row is made from the one for a deck of one item fewer, from its end so as to work in
+    // place.
+    counts.push(Integer.from_int(1))
+    for at in reverse 1..items - 1 {
+      counts[at] = counts[at].mul_int(at + 1).add(counts[at - 1].mul_int(items - at))
+    }
+  }
+
+  OrderCounts { size, total: rising_product(Integer.from_int(1), size), by_sequences: counts }
+}
+
+// Returns the total variation distance from uniform, as the nearest F64.
+pub fn OrderCounts.distance_after(self, riffles: Size) -> F64 {
+  if riffles >= riffles_that_round_to_zero { return 0.0 }
+
+  // A weight is an order's probability times `uniform_weight * @total`. It falls as the rising
+  // sequences grow, and the distance adds up what the likelier orders have over their fair share.
+  packets = Integer.from_int(1).shl(riffles)
+  uniform_weight = Integer.from_int(1).shl(riffles * @size)
+  var weight = rising_product(packets, @size), excess = Integer.from_int(0)
+  for at, count in @by_sequences {
+    if weight.compare(uniform_weight) <= 0 { break }
+    excess = excess.add(count.mul(weight.sub(uniform_weight)))
+
+    // The next weight's product starts one factor lower, and so ends one factor lower.
+    new_factor = packets.sub_int(at + 1)
+    division = weight.mul(new_factor).div_rem_floor(new_factor.add_int(@size))
+      else panic("a factor of a positive weight isn't 0")
+    weight = division.quotient
+  }
+
+  excess.divide_to_float(@total.shl(riffles * @size)) else panic("a distance is at most 1")
+}
+
+// Returns first * (first + 1) * ..., with `count` factors.
+fn rising_product(first: Integer, count: Size) -> Integer {
+  var product = Integer.from_int(1)
+  for step in 0..count { product = product.mul(first.add_int(step)) }
+  product
+}
