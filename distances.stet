@@ -57,6 +57,19 @@ pub fn OrderCounts.distance_after(self, riffles: Size) -> F64 {
   excess.divide_to_float(@total.shl(riffles * @size)) else panic("a distance is at most 1")
 }
 
+// Returns the smallest number of riffles whose distance is at most `max_distance`.
+pub fn OrderCounts.fewest_riffles(self, max_distance: F64) -> Size {
+  proved require max_distance >= 0.0
+  claim @distance_after(result) <= max_distance
+  claim every fewer in 0..result { not (@distance_after(fewer) <= max_distance) }
+
+  for riffles in 0..riffles_that_round_to_zero {
+    if @distance_after(riffles) <= max_distance { return riffles }
+  }
+
+  riffles_that_round_to_zero
+}
+
 // Returns first * (first + 1) * ..., with `count` factors.
 fn rising_product(first: Integer, count: Size) -> Integer {
   var product = Integer.from_int(1)

@@ -66,6 +66,35 @@ pub fn riffle_distance(size: Size, riffles: Size) -> F64 {
   OrderCounts.new(size).distance_after(riffles)
 }
 
+pub type BadDistance =
+  // It's negative, above 1 or not a number. A percentage such as 5 would otherwise be met by not
+  // shuffling at all.
+  | out_of_range
+  // It's 0, and two or more items are never exactly uniform after any number of riffles.
+  | unreachable
+
+pub BadDistance is Shown {
+  fn text(self) -> Text {
+    match self {
+      :out_of_range => "a distance from uniform has to be from 0 to 1"
+      :unreachable => "no number of riffles is exactly uniform, so allow a distance above 0"
+    }
+  }
+}
+
+// Returns the smallest number of ideal riffles whose `riffle_distance` is at most `max_distance`.
+pub fn recommended_riffles(size: Size, max_distance: F64) -> Size fails BadDistance {
+  claim succeeds == (0.0 < max_distance <= 1.0 or (max_distance == 0.0 and size < 2))
+  claim if succeeds { riffle_distance(size, result) <= max_distance }
+  claim if succeeds {
+    every fewer in 0..result { not (riffle_distance(size, fewer) <= max_distance) }
+  }
+
+  if not (0.0 <= max_distance <= 1.0) { fail :out_of_range }
+  if max_distance == 0.0 and size >= 2 { fail :unreachable }
+  OrderCounts.new(size).fewest_riffles(max_distance)
+}
+
 // Whether there's one move for each step, of the kind that it asks for.
 spec fn follows(routine: [Step], made: [Move]) -> Bool {
   made.size == routine.size and every at, step in routine { step.allows(made[at]) }
