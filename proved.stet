@@ -24,3 +24,10 @@ pub fn apply_repeats(routine: [Step], items: List<Text>, take numbers: List<Int>
   repeated = shuffled.record.apply(items) catch _ { return false }
   repeated == shuffled.items
 }
+
+// A routine never fails while its random numbers are in range.
+pub fn perform_in_range(routine: [Step], items: List<Text>, take numbers: List<Int>) {
+  claim succeeds
+
+  _ = shuffles.perform(routine, items, limit => (numbers.pop() else 0).floor_mod(limit))
+}
