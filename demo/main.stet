@@ -1,0 +1,67 @@
+// Shuffles a suit and undoes that, compares some routines on a full deck, and shows how many ideal
+// riffles the deck needs.
+
+import random
+import shuffles { Step }
+
+const deck_size = 52
+const trials = 1000
+
+fn shuffle_a_suit(edit rng: random.Rng) {
+  cards = "A 2 3 4 5 6 7 8 9 10 J Q K".words().list()
+  routine: List<Step> = [:riffle(20), :overhand(70), :cut(40)]
+  shuffled = shuffles.perform(routine, cards, n => rng.below(n))
+
+  Console.print("Shuffled  {shuffled.items.join(" ")}")
+  for move in shuffled.record.moves { Console.print("  by {move}") }
+  Console.print("Undone    {shuffled.record.undo(shuffled.items).join(" ")}")
+}
+
+fn compare_routines(edit rng: random.Rng) {
+  riffle = Step.riffle(25)
+  routines: List<(Str, List<Step>)> = [
+    ("3 cuts", List.filled(3, Step.cut(50))),
+    ("5 overhand shuffles", List.filled(5, Step.overhand(80))),
+    ("a deal into 5 piles", [:pile_deal(5, 3)]),
+    ("3 clumsy riffles", List.filled(3, Step.riffle(60))),
+    ("a casino's routine", [riffle, riffle, :overhand(90), riffle, :cut(30)]),
+    ("7 ideal riffles", List.filled(7, Step.riffle(0))),
+  ]
+
+  Console.print("\nWhat's left of {deck_size} cards, averaged over {trials} tries")
+  print_row("", ["neighbors", "runs", "rising sequences"])
+  for (name, routine) in routines {
+    var neighbors = 0, runs = 0, rising_sequences = 0
+    for _ in 0..trials {
+      survivors = shuffles.plan(routine, deck_size, n => rng.below(n)).survivors()
+      neighbors += survivors.neighbors
+      runs += survivors.runs
+      rising_sequences += survivors.rising_sequences
+    }
+
+    totals = [neighbors, runs, rising_sequences]
+    print_row(name, totals.map(total => (F64(total) / F64(trials)).to_fixed(1)))
+  }
+}
+
+fn print_row(name: Str, cells: [Text]) {
+  Console.print(name.pad_end(20) + cells.map(cell => cell.pad_start(18)).join(""))
+}
+
+fn chart_ideal_riffles() {
+  Console.print("\nDistance from uniform, by the number of ideal riffles")
+  for riffles in 1..=12 {
+    distance = shuffles.riffle_distance(deck_size, riffles)
+    bar = "#".repeat((distance * 50.0).ceil().to_int_clamped(0, 50))
+    Console.print("{riffles}".pad_start(2) + "  {distance.to_fixed(3)}  {bar}")
+  }
+
+  Console.print("To get within 0.05, riffle {shuffles.recommended_riffles(deck_size, 0.05)} times.")
+}
+
+fn main() {
+  var rng = random.new(7)  // A fixed seed gives the same shuffles on every run.
+  shuffle_a_suit(edit rng)
+  compare_routines(edit rng)
+  chart_ideal_riffles()
+}
