@@ -41,7 +41,9 @@ pub fn OrderCounts.distance_after(self, riffles: Size) -> F64 {
   // A weight is an order's probability times `uniform_weight * @total`. It falls as the rising
   // sequences grow, and the distance adds up what the likelier orders have over their fair share.
   packets = Integer.from_int(1).shl(riffles)
-  uniform_weight = Integer.from_int(1).shl(riffles * @size)
+  tosses =
+    Size.of(i128(riffles) * @size) else panic("the counts of such a deck don't fit in memory")
+  uniform_weight = Integer.from_int(1).shl(tosses)
   var weight = rising_product(packets, @size), excess = Integer.from_int(0)
   for at, count in @by_sequences {
     if weight.compare(uniform_weight) <= 0 { break }
@@ -54,7 +56,7 @@ pub fn OrderCounts.distance_after(self, riffles: Size) -> F64 {
     weight = division.quotient
   }
 
-  excess.divide_to_float(@total.shl(riffles * @size)) else panic("a distance is at most 1")
+  excess.divide_to_float(@total.shl(tosses)) else panic("a distance is at most 1")
 }
 
 // Returns the smallest number of riffles whose distance is at most `max_distance`.

@@ -32,7 +32,9 @@ pub fn inverse(order: [Size]) -> List<Size> {
 // Moves the item at each place `i` to `destinations[i]`. It only swaps, so the items needn't be
 // ones that can be copied. `sources` is the inverse of `destinations`.
 pub fn send_to<T>(edit items: [T], destinations: [Size], sources: [Size]) {
-  proved require items.size == destinations.size, are_inverses(destinations, sources)
+  require items.size == destinations.size
+  proved require are_inverses(destinations, sources)
+  claim terminates
   claim is_permutation(items, old items)
   claim every i in 0..items.size { identical(items[i], (old items)[sources[i]]) }
 
@@ -46,6 +48,7 @@ pub fn send_to<T>(edit items: [T], destinations: [Size], sources: [Size]) {
     }
 
     while pending[place] != place {
+      decreases range_list(0, pending.size).count(i => i != place and pending[i] != i)
       invariant pending.size == items.size and pending.all_distinct(each => each)
       invariant is_permutation(items, old items)
       invariant every i in 0..place { pending[i] == i }
@@ -54,8 +57,18 @@ pub fn send_to<T>(edit items: [T], destinations: [Size], sources: [Size]) {
       }
 
       destination = pending[place]
+      if destination >= items.size { panic("an order only names places that it has") }
+      spec before = pending
       items.swap(place, destination)
       pending.swap(place, destination)
+
+      // Each swap settles the item at `destination` for good.
+      proof count_differs_at(
+        range_list(0, pending.size),
+        destination,
+        i => i != place and before[i] != i,
+        i => i != place and pending[i] != i,
+      )
     }
   }
 }

@@ -2,6 +2,8 @@
 
 pub module
 
+must only panic explicitly
+
 import ./distances { OrderCounts }
 import ./moves
 import ./records
@@ -16,6 +18,7 @@ pub type Record = records.Record
 pub type WrongSize = records.WrongSize
 pub type Step = steps.Step
 pub type Clumsiness = steps.Clumsiness
+pub type Limit = steps.Limit
 pub type BadRandomNumber = steps.BadRandomNumber
 pub type Survivors = survivors.Survivors
 
@@ -29,7 +32,7 @@ pub data Shuffled<T> { items: List<T>, record: Record }
 pub fn perform<T, E>(
   routine: [Step],
   take items: List<T>,
-  below: fn(Int) -> Int fails E,
+  below: fn(Limit) -> Int fails E,
 ) -> Shuffled<T> fails E | BadRandomNumber {
   claim if succeeds { is_permutation(result.items, old items) }
   claim if succeeds { result.record.turns(old items, result.items) }
@@ -43,7 +46,7 @@ pub fn perform<T, E>(
 }
 
 // Returns the record that `perform` would for `size` items, without needing the items.
-pub fn plan<E>(routine: [Step], size: Size, below: fn(Int) -> Int fails E) -> Record
+pub fn plan<E>(routine: [Step], size: Size, below: fn(Limit) -> Int fails E) -> Record
     fails E | BadRandomNumber {
   claim if succeeds { result.order.size == size and follows(routine, result.moves) }
 

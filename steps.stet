@@ -18,6 +18,9 @@ pub type Step =
   // Deals onto this many piles in turn, and stacks them with the first on top.
   | pile_deal(PileCount, Clumsiness)
 
+// A random number has to be at least 0 and below this.
+pub type Limit = Int where it >= 1
+
 // The source of random numbers was asked for one from 0 to `limit - 1`, and gave another.
 pub data BadRandomNumber { number: Int, limit: Int }
 
@@ -28,7 +31,7 @@ pub BadRandomNumber is Shown {
 }
 
 // Chooses the move that the hands make when they try this step on `size` items.
-internal fn Step.choose_move<E>(self, size: Size, below: fn(Int) -> Int fails E) -> Move {
+internal fn Step.choose_move<E>(self, size: Size, below: fn(Limit) -> Int fails E) -> Move {
   claim if succeeds { result.fits(size) and @allows(result) }
 
   match self {
@@ -49,7 +52,7 @@ pub spec fn Step.allows(self, move: Move) -> Bool {
   }
 }
 
-fn choose_cut<E>(size: Size, clumsiness: Clumsiness, below: fn(Int) -> Int fails E) -> Size {
+fn choose_cut<E>(size: Size, clumsiness: Clumsiness, below: fn(Limit) -> Int fails E) -> Size {
   claim if succeeds {
     if size < 2 { result == 0 } else { 0 < result < size }
   }
@@ -66,7 +69,7 @@ fn choose_cut<E>(size: Size, clumsiness: Clumsiness, below: fn(Int) -> Int fails
 fn choose_packets<E>(
   size: Size,
   clumsiness: Clumsiness,
-  below: fn(Int) -> Int fails E,
+  below: fn(Limit) -> Int fails E,
 ) -> List<Packet> {
   claim if succeeds { result.size == size }
 
@@ -81,7 +84,7 @@ fn choose_packets<E>(
 fn choose_clumps<E>(
   size: Size,
   clumsiness: Clumsiness,
-  below: fn(Int) -> Int fails E,
+  below: fn(Limit) -> Int fails E,
 ) -> List<ClumpSize> {
   claim if succeeds { result.sum() == size }
 
@@ -96,11 +99,11 @@ fn choose_clumps<E>(
 }
 
 // Neat hands use no number here, so that an ideal riffle can be driven by coin tosses alone.
-fn sticks<E>(clumsiness: Clumsiness, below: fn(Int) -> Int fails E) -> Bool {
+fn sticks<E>(clumsiness: Clumsiness, below: fn(Limit) -> Int fails E) -> Bool {
   clumsiness > 0 and draw(100, below) < clumsiness
 }
 
-fn draw<E>(limit: Int, below: fn(Int) -> Int fails E) -> Int {
+fn draw<E>(limit: Limit, below: fn(Limit) -> Int fails E) -> Int {
   claim if succeeds { 0 <= result < limit }
 
   if limit == 1 { return 0 }
