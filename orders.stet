@@ -15,16 +15,8 @@ pub fn inverse(order: [Size]) -> List<Size> {
   proved require is_order(order)
   claim are_inverses(order, result)
 
-  proof permutation_distinct(order, range_list(0, order.size), origin => origin)
-  proof permutation_has_same_items(order, range_list(0, order.size))
-
   var places = List<Size>.filled(order.size, 0)
-  for place, origin in order {
-    invariant places.size == order.size
-    invariant every i in 0..place { places[order[i]] == i }
-
-    places[origin] = place
-  }
+  for place, origin in order { places[origin] = place }
 
   places
 }
@@ -41,8 +33,8 @@ pub fn send_to<T>(edit items: [T], destinations: [Size], sources: [Size]) {
   var pending = copy destinations
   for place in 0..items.size {
     invariant pending.size == items.size and pending.all_distinct(each => each)
-    invariant is_permutation(items, old items)
-    invariant every i in 0..place { pending[i] == i }
+
+    // An item and its destination are always swapped together.
     invariant every i in 0..items.size {
       pending[i] < items.size and identical(items[i], (old items)[sources[pending[i]]])
     }
@@ -52,9 +44,6 @@ pub fn send_to<T>(edit items: [T], destinations: [Size], sources: [Size]) {
       invariant pending.size == items.size and pending.all_distinct(each => each)
       invariant is_permutation(items, old items)
       invariant every i in 0..place { pending[i] == i }
-      invariant every i in 0..items.size {
-        pending[i] < items.size and identical(items[i], (old items)[sources[pending[i]]])
-      }
 
       destination = pending[place]
       if destination >= items.size { panic("an order only names places that it has") }

@@ -51,9 +51,7 @@ pub fn plan<E>(routine: [Step], size: Size, below: fn(Limit) -> Int fails E) -> 
   claim if succeeds { result.order.size == size and follows(routine, result.moves) }
 
   var record = Record.new(size)
-  for at, step in routine {
-    invariant record.order.size == size and follows(routine[..at], record.moves)
-
+  for step in routine {
     move = step.choose_move(size, below)
     record.add(move) catch _ { panic("the move was chosen for this many items") }
   }

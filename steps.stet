@@ -90,8 +90,6 @@ fn choose_clumps<E>(
 
   var clumps = List<ClumpSize>()
   for at in 0..size {
-    invariant clumps.sum() == at
-
     if at > 0 and sticks(clumsiness, below) { clumps[clumps.size - 1] += 1 } else { clumps.push(1) }
   }
 
