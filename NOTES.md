@@ -15,3 +15,19 @@
 4. The recommended number of riffles meets my distance, and no smaller number does.
 5. The same random numbers give the same shuffle, and the record tells what really happened.
 6. The counts of runs and neighbors, and the distances, are the true ones.
+
+## Other rules
+- A cut of two or more items leaves at least one in each packet, and every allowed place is equally
+  likely. A neat cut of an odd deck falls on either side of the middle item.
+- A riffle may have an empty packet, as the ideal model requires, and then changes nothing.
+- At clumsiness 100 the whole deck sticks together, so any step but a cut changes nothing.
+- A step that leaves nothing to chance uses no random numbers, and an ideal riffle uses one coin
+  toss (`n` is 2) for each item.
+- There may be more piles than items, and a deck may be empty.
+- Items are told apart by where they began, even if they're equal, both in the counts and in the
+  distance. The top and bottom items aren't neighbors.
+- A recommendation compares your distance with the rounded one that `riffle_distance` returns, so
+  passing that back is always met by the same number of riffles. A distance too small for an F64 is
+  returned as 0.
+- A failed call drops the items that it was given, unless the caller still has them. For items that
+  can't be copied, call `plan` first, and then `apply`.

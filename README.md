@@ -1,4 +1,77 @@
 # Shuffles Done by Hand
 
-A Stet package that models riffles, cuts, overhand shuffles and pile deals on any items, and
-measures how much of the original order a routine leaves behind.
+A Stet package that models the riffles, cuts, overhand shuffles and pile deals of real hands, on
+any items. It records each shuffle so that you can undo it, counts how much of the original order
+is left, and calculates how many ideal riffles a deck needs.
+
+Add it to your program with `stet add PATH/TO/THIS/FOLDER cards/shuffles`, and then:
+
+```stet
+import random
+import cards/shuffles { Step }
+
+fn main() {
+  var rng = random.new(7)
+  cards: List<Text> = ["A", "2", "3", "4", "5", "6", "7", "8"]
+  routine: List<Step> = [:riffle(20), :overhand(70), :pile_deal(3, 5), :cut(40)]
+
+  shuffled = shuffles.perform(routine, cards, n => rng.below(n))
+  Console.print(shuffled.items.join(" "))
+  Console.print("{shuffled.record.survivors().neighbors} pairs are still neighbors")
+  Console.print(shuffled.record.undo(shuffled.items).join(" "))  // A 2 3 4 5 6 7 8
+
+  Console.print(shuffles.riffle_distance(52, 7).to_fixed(3))  // 0.334
+  Console.print("{shuffles.recommended_riffles(52, 0.5)}")  // 7
+}
+```
+
+The first item is the top one. You supply the random numbers: the function is given `n`, and
+returns a number from 0 to `n - 1`. It can use a seeded generator as here, or dice, or a list, and
+if it fails then `perform` passes that failure on. demo/main.stet compares several routines.
+
+## Steps
+A routine is a list of steps. Each has its own clumsiness, a whole percentage from 0 to 100. Check
+one that comes from a user with `shuffles.Clumsiness.of(n)`.
+
+| Step | At 0 | When it's clumsier |
+|-|-|-|
+| `:cut(c)` | Cuts in the middle. | Cuts anywhere up to c% of the way from the middle to either end. |
+| `:riffle(c)` | The ideal riffle of Gilbert, Shannon and Reeds, which is random and not a perfect weave. | Each item has a c% chance of sticking to the one before, so the clumps are longer and the packets less even. |
+| `:overhand(c)` | Slides off one item at a time, which reverses the deck. | The same chance of sticking. At 80, a clump averages five items. |
+| `:pile_deal(piles, c)` | Deals one item to each pile in turn, and stacks the piles with the first on top. | The same chance of sticking. A clump lands on one pile, in its order. |
+
+## Calls
+| Call | What it gives |
+|-|-|
+| `perform(routine, items, below)` | The shuffled `items` and their `record`. It fails if a random number is out of range. |
+| `plan(routine, size, below)` | Just the record, for that many items. |
+| `record.moves`, `record.order` | What the hands did in each step, and the original place of each item. |
+| `record.undo(items)`, `record.apply(items)` | The items with the shuffle reversed, or repeated. They fail for the wrong number of items. |
+| `Record.new(size)`, `record.add(move)` | A record of your own moves, or a replay one move at a time. |
+| `record.survivors()` | The counts of `neighbors` that are still in order, `swapped_neighbors`, unbroken `runs` of two or more, the `longest_run`, and `rising_sequences`. |
+| `riffle_distance(size, riffles)` | The total variation distance from uniform after that many ideal riffles, from 0 to 1. |
+| `recommended_riffles(size, max_distance)` | The fewest ideal riffles that come within that distance. It fails for one outside 0 to 1, and for 0 if there are two or more items. |
+
+A routine of five steps on a million items takes about 0.2 seconds. Distances are worked out in
+exact integers and rounded once, so their time grows with about the cube of the size: under a
+millisecond for 52 items, 0.2 seconds for 1,000 and 5 seconds for 3,000. A recommendation takes a
+little longer, and far longer for an extreme distance: 1e-300 takes a minute for 416 items.
+
+## What's proved
+- A routine returns exactly the items that it was given, and records one move of the right kind for
+  each step. It doesn't fail if it gets random numbers that are in range.
+- Undoing the record restores the original order, and applying it repeats the shuffle.
+- A riffle never changes the order within either packet.
+- The recommended number of riffles has a `riffle_distance` within yours, and no smaller number
+  does. That `riffle_distance` is the true distance is only tested.
+
+The proofs about items are checked for lists of Text. The package only ever swaps items, and never
+looks at them. It can panic only at a few explicit checks of its own consistency, or by running out
+of memory.
+
+## What's only tested
+- That each move does what its record says, against a model that handles cards one at a time.
+- How clumsiness and the random numbers choose a move, and that the same numbers give the same one.
+- The counts of runs and neighbors, against a search of the shuffled deck.
+- The distances, against Bayer and Diaconis's table for 52 cards, a separate exact calculation for
+  up to 1,000, and every possible outcome of the package's own riffles on small decks.
