@@ -26,8 +26,7 @@
 - There may be more piles than items, and a deck may be empty.
 - Items are told apart by where they began, even if they're equal, both in the counts and in the
   distance. The top and bottom items aren't neighbors.
-- A recommendation compares your distance with the rounded one that `riffle_distance` returns, so
-  passing that back is always met by the same number of riffles. A distance too small for an F64 is
-  returned as 0.
+- A recommendation compares your distance with the rounded one that `riffle_distance` returns, and a
+  tie meets it. A distance too small for an F64 is returned as 0.
 - A failed call drops the items that it was given, unless the caller still has them. For items that
   can't be copied, call `plan` first, and then `apply`.

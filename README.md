@@ -17,7 +17,7 @@ fn main() {
 
   shuffled = shuffles.perform(routine, cards, n => rng.below(n))
   Console.print(shuffled.items.join(" "))
-  Console.print("{shuffled.record.survivors().neighbors} pairs are still neighbors")
+  Console.print("Surviving neighbors: {shuffled.record.survivors().neighbors}")
   Console.print(shuffled.record.undo(shuffled.items).join(" "))  // A 2 3 4 5 6 7 8
 
   Console.print(shuffles.riffle_distance(52, 7).to_fixed(3))  // 0.334
@@ -66,8 +66,8 @@ little longer, and far longer for an extreme distance: 1e-300 takes a minute for
   does. That `riffle_distance` is the true distance is only tested.
 
 The proofs about items are checked for lists of Text. The package only ever swaps items, and never
-looks at them. It can panic only at a few explicit checks of its own consistency, or by running out
-of memory.
+looks at them. Its own indexes and arithmetic are proved safe, apart from a few explicit checks of
+its consistency, which run on every call.
 
 ## What's only tested
 - That each move does what its record says, against a model that handles cards one at a time.
