@@ -21,6 +21,18 @@ pub type Move =
   // stacked with the first one on top.
   | pile_deal(PileCount, List<ClumpSize>)
 
+// Other packages can't print a variant that holds a list unless it says how.
+pub Move is Shown {
+  fn text(self) -> Text {
+    match self {
+      :cut(count) => "cut({count})"
+      :riffle(sources) => "riffle({sources})"
+      :overhand(clumps) => "overhand({clumps})"
+      :pile_deal(pile_count, clumps) => "pile_deal({pile_count}, {clumps})"
+    }
+  }
+}
+
 // Whether the move could have been made on a deck of this size.
 pub fn Move.fits(self, size: Size) -> Bool {
   match self {

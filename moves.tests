@@ -49,3 +49,10 @@ test "clumps have to add up to the deck" {
   // These add up to 2^64, which is 0 if the sum wraps.
   expect not Move.overhand(List.filled(256, 1 << 56)).fits(0)
 }
+
+test "a move prints with all of its choices" {
+  expect "{Move.cut(9)}" == "cut(9)"
+  expect "{Move.riffle([:bottom, :top])}" == "riffle([bottom, top])"
+  expect "{Move.overhand([3, 1])}" == "overhand([3, 1])"
+  expect "{Move.pile_deal(2, [1, 3])}" == "pile_deal(2, [1, 3])"
+}

@@ -1,0 +1,85 @@
+#!/bin/sh
+# Adds the package to a new project, as a user would, and builds programs there. A file in tests/ or
+# demo/ is still part of this package, so it may do things that a user's can't.
+set -eu
+
+package=$PWD
+project=$(mktemp -d)
+trap 'rm -rf "$project"' EXIT
+cd "$project"
+stet new . tool empty > /dev/null
+stet add "$package" cards/shuffles
+
+# Runs src/main.stet, and expects it to print what's on standard input.
+expect_output() {
+  cat > expected
+  stet run src/main.stet < /dev/null > printed
+  diff -u expected printed
+}
+
+echo "The README's example prints what its comments say."
+awk '/^```/ { inside = ($0 == "```stet"); next } inside' "$package/README.md" > src/main.stet
+expect_output <<'END'
+5 2 6 7 3 8 4 A
+Surviving neighbors: 1
+A 2 3 4 5 6 7 8
+0.334
+7
+END
+
+echo "The demo prints what it does inside the package."
+sed 's|^import shuffles|import cards/shuffles|' "$package/demo/main.stet" > src/main.stet
+(cd "$package" && stet run demo/main.stet) > demo_output
+expect_output < demo_output
+
+echo "A user can make, compare and print the package's values and failures."
+cat > src/main.stet <<'END'
+import cards/shuffles { Clumsiness, ClumpSize, Move, Packet, PileCount, Record, Step }
+
+fn main() {
+  piles = PileCount.of(2) else panic("there can be two piles")
+  clumsiness = Clumsiness.of(0) else panic("hands can be neat")
+  step = Step.pile_deal(piles, clumsiness)
+  planned = shuffles.plan([step], 3, _ => 0)
+  Console.print("{step} {planned.moves} {planned.order}")
+  Console.print("{planned.survivors()}")
+
+  var record = Record.new(3)
+  record.add(:pile_deal(2, List<ClumpSize>.filled(3, 1)))
+  Console.print("{record == planned} {record.apply<Int>([7, 8, 9])}")
+  Console.print("{Move.riffle([Packet.top])} {Clumsiness.of(101) is none}")
+
+  record.add(:cut(4)) catch e { Console.print("{e}") }
+  _ = shuffles.plan([:riffle(0)], 3, n => n) catch e { Console.print("{e}") }
+  _ = shuffles.recommended_riffles(3, 0.0) catch e { Console.print("{e}") }
+  _ = shuffles.recommended_riffles(3, 5.0) catch e { Console.print("{e}") }
+}
+END
+expect_output <<'END'
+pile_deal(2, 0) [pile_deal(2, [1, 1, 1])] [2, 0, 1]
+Survivors { neighbors: 1, swapped_neighbors: 0, runs: 1, longest_run: 2, rising_sequences: 2 }
+true [9, 7, 8]
+riffle([top]) true
+this doesn't fit a record of 3 items
+the random number 2 isn't at least 0 and below 2
+no number of riffles is exactly uniform, so allow a distance above 0
+a distance from uniform has to be from 0 to 1
+END
+
+echo "A user can't change a record's moves or its order without the other."
+for field in moves order; do
+  cat > src/main.stet <<END
+import cards/shuffles { Record }
+
+fn main() {
+  var record = Record.new(3)
+  record.$field.clear()
+  Console.print("{record.order}")
+}
+END
+  if stet check > refusal 2>&1; then
+    echo "record.$field could be changed"
+    exit 1
+  fi
+  grep private-field refusal
+done
