@@ -96,9 +96,9 @@ fn choose_clumps<E>(
   clumps
 }
 
-// Neat hands use no number here, so that an ideal riffle can be driven by coin tosses alone.
+// A certain answer uses no number, so that an ideal riffle can be driven by coin tosses alone.
 fn sticks<E>(clumsiness: Clumsiness, below: fn(Limit) -> Int fails E) -> Bool {
-  clumsiness > 0 and draw(100, below) < clumsiness
+  clumsiness == 100 or (clumsiness > 0 and draw(100, below) < clumsiness)
 }
 
 fn draw<E>(limit: Limit, below: fn(Limit) -> Int fails E) -> Int {

@@ -38,7 +38,7 @@ test "a clumsy riffle tosses one coin for each clump" {
 
 test "an item sticks when its number is below the clumsiness" {
   expect move_from(:overhand(80), 5, [79, 0, 80, 99]) == :overhand([3, 1, 1])
-  expect move_from(:overhand(100), 3, [99, 99]) == :overhand([3])
+  expect move_from(:overhand(99), 3, [98, 99]) == :overhand([2, 1])
   expect move_from(:pile_deal(3, 10), 4, [10, 9, 10]) == :pile_deal(3, [1, 2, 1])
 }
 
@@ -46,6 +46,12 @@ test "a step that leaves nothing to chance uses no numbers" {
   expect move_from(:cut(0), 4, []) == :cut(2)
   expect move_from(:overhand(0), 3, []) == :overhand([1, 1, 1])
   expect move_from(:pile_deal(2, 0), 3, []) == :pile_deal(2, [1, 1, 1])
+  expect move_from(:overhand(100), 3, []) == :overhand([3])
+  expect move_from(:pile_deal(2, 100), 3, []) == :pile_deal(2, [3])
+}
+
+test "a riffle of one clump only tosses a coin for its packet" {
+  expect move_from(:riffle(100), 3, [1]) == :riffle([:bottom, :bottom, :bottom])
 }
 
 test "a number that's out of range is refused" {
