@@ -1,0 +1,115 @@
+// Which moves `plan` and `perform` choose in a whole routine. Users keep seeds to get a shuffle
+// again, so this also fixes which numbers are asked for, in what order, and what each one means.
+
+import random
+import shuffles { ClumpSize, Clumsiness, Move, Packet, Step }
+
+// Random numbers that remember what they were asked for.
+type Dice { rng: random.Rng, limits: List<Int> = [] }
+
+fn Dice.below(edit self, limit: shuffles.Limit) -> Int {
+  @limits.push(limit)
+  @rng.below(limit)
+}
+
+// A plain model of the hands, which decides about one item at a time.
+fn chosen_by_hand(step: Step, size: Size, edit dice: Dice) -> Move {
+  match step {
+    :cut(clumsiness) => {
+      var places = List<Size>()
+      for place in 1..size {
+        missed_by = size / 2 - min(place, size - place)
+        if 100 * missed_by <= clumsiness * (size / 2 - 1) { places.push(place) }
+      }
+
+      :cut(if places.size > 1 { places[dice.below(places.size)] } else { places.first() else 0 })
+    }
+    :riffle(clumsiness) => {
+      var sources = List<Packet>()
+      for clump in clumps_by_hand(clumsiness, size, edit dice) {
+        packet = [Packet.top, :bottom][dice.below(2)]
+        for _ in 0..clump { sources.push(packet) }
+      }
+
+      :riffle(sources)
+    }
+    :overhand(clumsiness) => :overhand(clumps_by_hand(clumsiness, size, edit dice))
+    :pile_deal(piles, clumsiness) => :pile_deal(piles, clumps_by_hand(clumsiness, size, edit dice))
+  }
+}
+
+fn clumps_by_hand(clumsiness: Clumsiness, size: Size, edit dice: Dice) -> List<ClumpSize> {
+  var clumps = List<ClumpSize>(), held = 0
+  for left in reverse 0..size {
+    held += 1
+    next_sticks = left > 0 and match clumsiness {
+      0 => false
+      100 => true
+      else => dice.below(100) < clumsiness
+    }
+
+    if not next_sticks {
+      clumps.push(held)
+      held = 0
+    }
+  }
+
+  clumps
+}
+
+fn expect_the_models_moves(routine: [Step], size: Size, seed: Int) {
+  var model = Dice { rng: random.new(seed) }
+  moves = routine.map(step => chosen_by_hand(step, size, edit model))
+
+  var planning = Dice { rng: random.new(seed) }
+  expect shuffles.plan(routine, size, n => planning.below(n)).moves == moves
+  expect planning.limits == model.limits
+
+  var performing = Dice { rng: random.new(seed) }
+  items = List.filled(size, 'x')
+  expect shuffles.perform(routine, items, n => performing.below(n)).record.moves == moves
+  expect performing.limits == model.limits
+}
+
+type DeckSize = Int where 0 <= it <= 120
+
+test "each step is made with its own clumsiness" (routine: List<Step>, size: DeckSize, seed: Int) {
+  expect_the_models_moves(routine, size, seed)
+}
+
+test "every clumsiness is used as it's given" {
+  for clumsiness in 0..=100 {
+    routine: List<Step> = [
+      :riffle(clumsiness),
+      :overhand(100 - clumsiness),
+      :cut(clumsiness),
+      :pile_deal(4, clumsiness),
+      :riffle(100 - clumsiness),
+    ]
+
+    expect_the_models_moves(routine, 312, clumsiness)
+  }
+}
+
+test "at clumsiness 100 only a cut changes the deck" (items: List<u8>, seed: Int) {
+  var rng = random.new(seed)
+  step = each(Step.riffle(100), Step.overhand(100), Step.pile_deal(3, 100))
+  expect shuffles.perform([step], items, n => rng.below(n)).items == items
+}
+
+test "a number that's out of range is refused, wherever it comes in a routine" {
+  routine: List<Step> = [:cut(100), :riffle(50), :overhand(50), :pile_deal(2, 50)]
+  var dice = Dice { rng: random.new(1) }
+  _ = shuffles.plan(routine, 5, n => dice.below(n))
+
+  bad_turn = each(0..dice.limits.size)
+  limit = dice.limits[bad_turn]
+  number = each(-1, limit, Int.min_value(), Int.max_value())
+  var again = Dice { rng: random.new(1) }
+  expect shuffles.perform<Int>(routine, [1, 2, 3, 4, 5], n => {
+    fair = again.below(n)
+    if again.limits.size > bad_turn { number } else { fair }
+  }) fails shuffles.BadRandomNumber(bad) and bad == shuffles.BadRandomNumber { number, limit }
+
+  expect again.limits.size == bad_turn + 1
+}
