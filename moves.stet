@@ -1,6 +1,8 @@
 // What each move does to a deck. Nothing here is random, since a Move holds every choice that the
 // hands made. A deck is a list of numbers that stand for the items, with the top one first.
 
+import ./table_model
+
 // One of the two packets that a deck is cut into for a riffle.
 pub type Packet = top | bottom
 
@@ -45,6 +47,7 @@ pub fn Move.fits(self, size: Size) -> Bool {
 // Returns the deck as it is after the move.
 internal fn Move.made_on(self, deck: [Size]) -> List<Size> {
   proved require @fits(deck.size)
+  claim result == table_model.after_move(self, deck)
   claim is_permutation(result, deck)
   claim if self is :riffle(sources) { keeps_packets_in_order(deck, sources, result) }
 
@@ -58,6 +61,7 @@ internal fn Move.made_on(self, deck: [Size]) -> List<Size> {
 
 fn interleave(deck: [Size], sources: [Packet]) -> List<Size> {
   proved require sources.size == deck.size
+  claim result == table_model.riffled(deck, sources)
   claim is_permutation(result, deck)
   claim keeps_packets_in_order(deck, sources, result)
 
@@ -67,6 +71,8 @@ fn interleave(deck: [Size], sources: [Packet]) -> List<Size> {
     invariant riffled.size == at
     invariant next_top == sources[..at].count(each => each == :top)
     invariant next_bottom == top_size + at - next_top
+    invariant riffled
+      == table_model.woven(deck[..next_top], deck[top_size..next_bottom], sources[..at])
     invariant items_from(:top, sources[..at], riffled) == deck[..next_top]
     invariant items_from(:bottom, sources[..at], riffled) == deck[top_size..next_bottom]
     invariant is_permutation(riffled, deck[..next_top] + deck[top_size..next_bottom])
@@ -88,6 +94,7 @@ fn interleave(deck: [Size], sources: [Packet]) -> List<Size> {
 
 fn deal(deck: [Size], pile_count: PileCount, clumps: [ClumpSize]) -> List<Size> {
   proved require clumps.sum() == deck.size
+  claim result == table_model.stacked_piles(deck, pile_count, clumps, pile_count)
   claim is_permutation(result, deck)
 
   // Each pile is listed from its bottom, so that it grows at the end. Piles that would stay empty
@@ -96,6 +103,10 @@ fn deal(deck: [Size], pile_count: PileCount, clumps: [ClumpSize]) -> List<Size> 
   for turn, clump in clumps {
     invariant dealt == clumps[..turn].sum()
     invariant piles.size == min(pile_count, clumps.size)
+    invariant every number, pile in piles {
+      pile.reversed() == table_model.pile(deck[..dealt], pile_count, clumps[..turn], number)
+    }
+
     invariant every item: Size {
       piles.sum(pile => pile.count_of(item)) == deck[..dealt].count_of(item)
     }
@@ -106,6 +117,7 @@ fn deal(deck: [Size], pile_count: PileCount, clumps: [ClumpSize]) -> List<Size> 
 
   var stacked = List<Size>()
   for at, pile in piles {
+    invariant stacked == table_model.stacked_piles(deck, pile_count, clumps, at)
     invariant every item: Size {
       stacked.count_of(item) == piles[..at].sum(each => each.count_of(item))
     }
@@ -113,6 +125,7 @@ fn deal(deck: [Size], pile_count: PileCount, clumps: [ClumpSize]) -> List<Size> 
     stacked.append(pile.reversed())
   }
 
+  proof table_model.later_piles_are_empty(deck, pile_count, clumps, pile_count)
   stacked
 }
 

@@ -1,0 +1,89 @@
+// What each move means, as it would be made at a table on any items. Only claims use this. It
+// shares no code with moves.stet, which is proved to agree with it. The top item comes first.
+
+import ./moves { ClumpSize, Move, Packet, PileCount }
+
+// Whether the move handles each item of a deck of this size.
+pub spec fn is_possible(move: Move, size: Int) -> Bool {
+  match move {
+    :cut(count) => count <= size
+    :riffle(sources) => sources.size == size
+    :overhand(clumps) | :pile_deal(_, clumps) => clumps.sum() == size
+  }
+}
+
+// The deck after one move.
+pub spec fn after_move<T: Exact>(move: Move, deck: [T]) -> [T] {
+  if not is_possible(move, deck.size) { return deck }
+  match move {
+    :cut(count) => deck[count..] + deck[..count]
+    :riffle(sources) => riffled(deck, sources)
+    :overhand(clumps) => pile(deck, 1, clumps, 0)
+    :pile_deal(pile_count, clumps) => stacked_piles(deck, pile_count, clumps, pile_count)
+  }
+}
+
+pub spec fn riffled<T: Exact>(deck: [T], sources: [Packet]) -> [T] {
+  require sources.size == deck.size
+
+  top_size = sources.count(source => source == :top)
+  woven(deck[..top_size], deck[top_size..], sources)
+}
+
+// The bottom item of the packet that's named last falls first, and the rest land on it.
+pub spec fn woven<T: Exact>(top: [T], bottom: [T], sources: [Packet]) -> [T] {
+  source = sources.last() else return []
+  above = sources[..sources.size - 1]
+  if source == :top and top.size > 0 {
+    woven(top[..top.size - 1], bottom, above) + [top[top.size - 1]]
+  } else if source == :bottom and bottom.size > 0 {
+    woven(top, bottom[..bottom.size - 1], above) + [bottom[bottom.size - 1]]
+  } else {
+    []
+  }
+}
+
+// One pile of a deal, counting from 0. The last clump lands on top of the pile whose turn it is.
+pub spec fn pile<T: Exact>(
+  deck: [T],
+  pile_count: PileCount,
+  clumps: [ClumpSize],
+  number: Int,
+) -> [T] {
+  claim if number >= clumps.size { result.size == 0 }
+
+  clump = clumps.last() else return []
+  if clump > deck.size { return [] }
+  turn = clumps.size - 1
+  earlier = pile(deck[..deck.size - clump], pile_count, clumps[..turn], number)
+  if turn % pile_count == number { deck[deck.size - clump..] + earlier } else { earlier }
+}
+
+// The first `taken` piles of a deal, with the first on top.
+pub spec fn stacked_piles<T: Exact>(
+  deck: [T],
+  pile_count: PileCount,
+  clumps: [ClumpSize],
+  taken: Int,
+) -> [T] {
+  if taken <= 0 { return [] }
+  stacked_piles(deck, pile_count, clumps, taken - 1) + pile(deck, pile_count, clumps, taken - 1)
+}
+
+// The piles that no clump reached add nothing to the stack.
+pub proof fn later_piles_are_empty<T: Exact>(
+  deck: [T],
+  pile_count: PileCount,
+  clumps: [ClumpSize],
+  taken: Int,
+) {
+  decreases taken
+  claim if taken >= clumps.size {
+    identical(
+      stacked_piles(deck, pile_count, clumps, taken),
+      stacked_piles(deck, pile_count, clumps, clumps.size),
+    )
+  }
+
+  if taken > clumps.size { later_piles_are_empty(deck, pile_count, clumps, taken - 1) }
+}
