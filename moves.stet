@@ -44,10 +44,11 @@ pub fn Move.fits(self, size: Size) -> Bool {
   }
 }
 
-// Returns the deck as it is after the move.
+// Returns the deck as it is after the move. The claims here use the model for Ints, as Record's do,
+// since to the prover the one for Sizes is another function.
 internal fn Move.made_on(self, deck: [Size]) -> List<Size> {
   proved require @fits(deck.size)
-  claim result == table_model.after_move(self, deck)
+  claim result == table_model.after_move<Int>(self, deck)
   claim is_permutation(result, deck)
   claim if self is :riffle(sources) { keeps_packets_in_order(deck, sources, result) }
 
@@ -61,7 +62,7 @@ internal fn Move.made_on(self, deck: [Size]) -> List<Size> {
 
 fn interleave(deck: [Size], sources: [Packet]) -> List<Size> {
   proved require sources.size == deck.size
-  claim result == table_model.riffled(deck, sources)
+  claim result == table_model.riffled<Int>(deck, sources)
   claim is_permutation(result, deck)
   claim keeps_packets_in_order(deck, sources, result)
 
@@ -72,7 +73,7 @@ fn interleave(deck: [Size], sources: [Packet]) -> List<Size> {
     invariant next_top == sources[..at].count(each => each == :top)
     invariant next_bottom == top_size + at - next_top
     invariant riffled
-      == table_model.woven(deck[..next_top], deck[top_size..next_bottom], sources[..at])
+      == table_model.woven<Int>(deck[..next_top], deck[top_size..next_bottom], sources[..at])
     invariant items_from(:top, sources[..at], riffled) == deck[..next_top]
     invariant items_from(:bottom, sources[..at], riffled) == deck[top_size..next_bottom]
     invariant is_permutation(riffled, deck[..next_top] + deck[top_size..next_bottom])
@@ -94,7 +95,7 @@ fn interleave(deck: [Size], sources: [Packet]) -> List<Size> {
 
 fn deal(deck: [Size], pile_count: PileCount, clumps: [ClumpSize]) -> List<Size> {
   proved require clumps.sum() == deck.size
-  claim result == table_model.stacked_piles(deck, pile_count, clumps, pile_count)
+  claim result == table_model.stacked_piles<Int>(deck, pile_count, clumps, pile_count)
   claim is_permutation(result, deck)
 
   // Each pile is listed from its bottom, so that it grows at the end. Piles that would stay empty
@@ -104,7 +105,7 @@ fn deal(deck: [Size], pile_count: PileCount, clumps: [ClumpSize]) -> List<Size> 
     invariant dealt == clumps[..turn].sum()
     invariant piles.size == min(pile_count, clumps.size)
     invariant every number, pile in piles {
-      pile.reversed() == table_model.pile(deck[..dealt], pile_count, clumps[..turn], number)
+      pile.reversed() == table_model.pile<Int>(deck[..dealt], pile_count, clumps[..turn], number)
     }
 
     invariant every item: Size {
@@ -117,7 +118,7 @@ fn deal(deck: [Size], pile_count: PileCount, clumps: [ClumpSize]) -> List<Size> 
 
   var stacked = List<Size>()
   for at, pile in piles {
-    invariant stacked == table_model.stacked_piles(deck, pile_count, clumps, at)
+    invariant stacked == table_model.stacked_piles<Int>(deck, pile_count, clumps, at)
     invariant every item: Size {
       stacked.count_of(item) == piles[..at].sum(each => each.count_of(item))
     }
@@ -125,7 +126,7 @@ fn deal(deck: [Size], pile_count: PileCount, clumps: [ClumpSize]) -> List<Size> 
     stacked.append(pile.reversed())
   }
 
-  proof table_model.later_piles_are_empty(deck, pile_count, clumps, pile_count)
+  proof table_model.later_piles_are_empty<Int>(deck, pile_count, clumps, pile_count)
   stacked
 }
 

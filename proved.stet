@@ -3,7 +3,8 @@
 // A generic function is proved for the types and closures that it's given. So the random numbers
 // here come from a list that may hold anything, and may run out.
 
-import ./shuffles { Step }
+import ./shuffles { Record, Step }
+import ./table_model { after_moves }
 
 pub data OutOfNumbers {}
 
@@ -14,6 +15,17 @@ pub fn undo_restores(routine: [Step], items: List<Text>, take numbers: List<Int>
   shuffled = shuffles.perform(routine, items, _ => numbers.pop() else fail OutOfNumbers {})
   restored = shuffled.record.undo(shuffled.items) catch _ { return false }
   restored == items
+}
+
+// Whoever makes a record's moves on a deck, `undo` gives back the deck that they began with.
+pub fn undo_reverses_moves(record: Record, original: List<Text>, shuffled: List<Text>) -> Bool {
+  claim if original.size == record.order.size and shuffled == after_moves(record.moves, original) {
+    result
+  }
+
+  proof table_model.moves_ignore_items(record.moves, original)
+  restored = record.undo(shuffled) catch _ { return false }
+  restored == original
 }
 
 // Applying a routine's record to the original items never fails, and repeats the shuffle.

@@ -3,6 +3,7 @@
 import ./moves { Move }
 import ./orders
 import ./survivors { Survivors }
+import ./table_model { after_moves }
 
 pub type Record {
   pub readonly moves: List<Move>,
@@ -10,6 +11,10 @@ pub type Record {
   pub readonly order: List<Size>,
 }
   claim orders.is_order(@order)
+
+  // The order is the one that the moves produce, and each of them can be made on this many items.
+  claim @order == after_moves(@moves, range_list(0, @order.size))
+  claim every move in @moves { table_model.is_possible(move, @order.size) }
 
 pub Record is Equal
 
@@ -31,7 +36,7 @@ pub fn Record.new(size: Size) -> Record {
 
 // Makes one more move. Use it to replay moves one at a time, or to record moves of your own.
 pub fn Record.add(edit self, take move: Move) fails WrongSize {
-  claim fails == not (old move).fits(old @order.size)
+  claim fails == not table_model.is_possible(old move, old @order.size)
   claim if fails { identical(self, old self) }
   claim if succeeds {
     @moves == old @moves + [old move] and is_permutation(@order, old @order)
@@ -53,8 +58,11 @@ pub fn Record.apply<T>(self, take items: List<T>) -> List<T> fails WrongSize {
     is_permutation(result, old items) and @turns(old items, result)
   }
 
+  claim if succeeds { identical(result, after_moves(@moves, old items)) }
+
   if items.size != @order.size { fail WrongSize { record_size: @order.size } }
   orders.send_to(edit items, orders.inverse(@order), @order)
+  proof table_model.moves_ignore_items(@moves, old items)
   items
 }
 
@@ -65,8 +73,11 @@ pub fn Record.undo<T>(self, take items: List<T>) -> List<T> fails WrongSize {
     is_permutation(result, old items) and @turns(result, old items)
   }
 
+  claim if succeeds { identical(after_moves(@moves, result), old items) }
+
   if items.size != @order.size { fail WrongSize { record_size: @order.size } }
   orders.send_to(edit items, @order, orders.inverse(@order))
+  proof table_model.moves_ignore_items(@moves, items)
   items
 }
 

@@ -9,6 +9,7 @@ import ./moves
 import ./records
 import ./steps
 import ./survivors
+import ./table_model { after_moves }
 
 pub type Move = moves.Move
 pub type Packet = moves.Packet
@@ -37,6 +38,9 @@ pub fn perform<T, E>(
   claim if succeeds { is_permutation(result.items, old items) }
   claim if succeeds { result.record.turns(old items, result.items) }
   claim if succeeds { follows(routine, result.record.moves) }
+  claim if succeeds {
+    identical(result.items, after_moves(result.record.moves, old items))
+  }
 
   record = plan(routine, items.size, below)
   Shuffled {

@@ -1,6 +1,8 @@
 // What each move means, as it would be made at a table on any items. Only claims use this. It
 // shares no code with moves.stet, which is proved to agree with it. The top item comes first.
 
+part proofs/table_model
+
 import ./moves { ClumpSize, Move, Packet, PileCount }
 
 // Whether the move handles each item of a deck of this size.
@@ -12,7 +14,12 @@ pub spec fn is_possible(move: Move, size: Int) -> Bool {
   }
 }
 
-// The deck after one move.
+// The deck after each move has been made in turn.
+pub spec fn after_moves<T: Exact>(made: [Move], deck: [T]) -> [T] {
+  move = made.last() else return deck
+  after_move(move, after_moves(made[..made.size - 1], deck))
+}
+
 pub spec fn after_move<T: Exact>(move: Move, deck: [T]) -> [T] {
   if not is_possible(move, deck.size) { return deck }
   match move {
@@ -68,22 +75,4 @@ pub spec fn stacked_piles<T: Exact>(
 ) -> [T] {
   if taken <= 0 { return [] }
   stacked_piles(deck, pile_count, clumps, taken - 1) + pile(deck, pile_count, clumps, taken - 1)
-}
-
-// The piles that no clump reached add nothing to the stack.
-pub proof fn later_piles_are_empty<T: Exact>(
-  deck: [T],
-  pile_count: PileCount,
-  clumps: [ClumpSize],
-  taken: Int,
-) {
-  decreases taken
-  claim if taken >= clumps.size {
-    identical(
-      stacked_piles(deck, pile_count, clumps, taken),
-      stacked_piles(deck, pile_count, clumps, clumps.size),
-    )
-  }
-
-  if taken > clumps.size { later_piles_are_empty(deck, pile_count, clumps, taken - 1) }
 }
