@@ -50,11 +50,16 @@ internal fn Move.made_on(self, deck: [Size]) -> List<Size> {
   proved require @fits(deck.size)
   claim result == table_model.after_move<Int>(self, deck)
   claim is_permutation(result, deck)
-  claim if self is :riffle(sources) { keeps_packets_in_order(deck, sources, result) }
+  claim if self is :riffle(sources) {
+    table_model.keeps_packets_in_order<Int>(deck, sources, result)
+  }
 
   match self {
     :cut(count) => deck[count..] + deck[..count]
-    :riffle(sources) => interleave(deck, sources)
+    :riffle(sources) => {
+      proof table_model.riffle_keeps_packets<Int>(deck, sources)
+      interleave(deck, sources)
+    }
     :overhand(clumps) => deal(deck, 1, clumps)
     :pile_deal(pile_count, clumps) => deal(deck, pile_count, clumps)
   }
@@ -64,7 +69,6 @@ fn interleave(deck: [Size], sources: [Packet]) -> List<Size> {
   proved require sources.size == deck.size
   claim result == table_model.riffled<Int>(deck, sources)
   claim is_permutation(result, deck)
-  claim keeps_packets_in_order(deck, sources, result)
 
   top_size = sources.count(source => source == :top)
   var riffled = List<Size>(), next_top = 0, next_bottom = top_size
@@ -74,8 +78,6 @@ fn interleave(deck: [Size], sources: [Packet]) -> List<Size> {
     invariant next_bottom == top_size + at - next_top
     invariant riffled
       == table_model.woven<Int>(deck[..next_top], deck[top_size..next_bottom], sources[..at])
-    invariant items_from(:top, sources[..at], riffled) == deck[..next_top]
-    invariant items_from(:bottom, sources[..at], riffled) == deck[top_size..next_bottom]
     invariant is_permutation(riffled, deck[..next_top] + deck[top_size..next_bottom])
 
     match source {
@@ -128,17 +130,4 @@ fn deal(deck: [Size], pile_count: PileCount, clumps: [ClumpSize]) -> List<Size> 
 
   proof table_model.later_piles_are_empty<Int>(deck, pile_count, clumps, pile_count)
   stacked
-}
-
-// Pulling the two packets back out of the riffled deck, and stacking them, gives the deck again.
-pub spec fn keeps_packets_in_order(deck: [Size], sources: [Packet], riffled: [Size]) -> Bool {
-  riffled.size == sources.size
-    and items_from(:top, sources, riffled) + items_from(:bottom, sources, riffled) == deck
-}
-
-// The items of a riffled deck that came from one packet, in the order that they now have.
-pub spec fn items_from(packet: Packet, sources: [Packet], riffled: [Size]) -> [Size] {
-  if sources.size == 0 or riffled.size == 0 { return [] }
-  above = items_from(packet, sources[..sources.size - 1], riffled[..riffled.size - 1])
-  if sources[sources.size - 1] == packet { above + [riffled[riffled.size - 1]] } else { above }
 }

@@ -3,8 +3,8 @@
 // A generic function is proved for the types and closures that it's given. So the random numbers
 // here come from a list that may hold anything, and may run out.
 
-import ./shuffles { Record, Step }
-import ./table_model { after_moves }
+import ./shuffles { Clumsiness, Record, Shuffled, Step }
+import ./table_model { after_moves, keeps_packets_in_order }
 
 pub data OutOfNumbers {}
 
@@ -35,6 +35,20 @@ pub fn apply_repeats(routine: [Step], items: List<Text>, take numbers: List<Int>
   shuffled = shuffles.perform(routine, items, _ => numbers.pop() else fail OutOfNumbers {})
   repeated = shuffled.record.apply(items) catch _ { return false }
   repeated == shuffled.items
+}
+
+// The items that a riffle returns still have each packet in the order that it was given in.
+pub fn riffle_once(
+  clumsiness: Clumsiness,
+  items: List<Text>,
+  take numbers: List<Int>,
+) -> Shuffled<Text> {
+  claim if succeeds {
+    result.record.moves is [:riffle(sources)]
+      and keeps_packets_in_order(items, sources, result.items)
+  }
+
+  shuffles.perform([:riffle(clumsiness)], items, _ => numbers.pop() else fail OutOfNumbers {})
 }
 
 // A routine never fails while its random numbers are in range.

@@ -43,7 +43,7 @@ pub fn Record.add(edit self, take move: Move) fails WrongSize {
   }
 
   claim if succeeds and old move is :riffle(sources) {
-    moves.keeps_packets_in_order(old @order, sources, @order)
+    table_model.keeps_packets_in_order<Int>(old @order, sources, @order)
   }
 
   if not move.fits(@order.size) { fail WrongSize { record_size: @order.size } }

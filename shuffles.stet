@@ -9,7 +9,7 @@ import ./moves
 import ./records
 import ./steps
 import ./survivors
-import ./table_model { after_moves }
+import ./table_model { after_moves, keeps_packets_in_order }
 
 pub type Move = moves.Move
 pub type Packet = moves.Packet
@@ -42,7 +42,21 @@ pub fn perform<T, E>(
     identical(result.items, after_moves(result.record.moves, old items))
   }
 
+  // Each riffle keeps both packets in order. After the last move, the deck is `result.items`.
+  claim if succeeds {
+    every at, move in result.record.moves {
+      if move is :riffle(sources) {
+        keeps_packets_in_order(
+          after_moves(result.record.moves[..at], old items),
+          sources,
+          after_moves(result.record.moves[..at + 1], old items),
+        )
+      }
+    }
+  }
+
   record = plan(routine, items.size, below)
+  proof table_model.every_riffle_keeps_packets(record.moves, items)
   Shuffled {
     items: record.apply(items) catch _ { panic("the plan is for this many items") },
     record,

@@ -76,3 +76,16 @@ pub spec fn stacked_piles<T: Exact>(
   if taken <= 0 { return [] }
   stacked_piles(deck, pile_count, clumps, taken - 1) + pile(deck, pile_count, clumps, taken - 1)
 }
+
+// Pulling the two packets back out of the riffled deck, and stacking them, gives the deck again.
+pub spec fn keeps_packets_in_order<T: Exact>(deck: [T], sources: [Packet], mixed: [T]) -> Bool {
+  mixed.size == sources.size
+    and identical(items_from(:top, sources, mixed) + items_from(:bottom, sources, mixed), deck)
+}
+
+// The items of a riffled deck that came from one packet, in the order that they now have.
+pub spec fn items_from<T: Exact>(packet: Packet, sources: [Packet], mixed: [T]) -> [T] {
+  if sources.size == 0 or mixed.size == 0 { return [] }
+  above = items_from(packet, sources[..sources.size - 1], mixed[..mixed.size - 1])
+  if sources[sources.size - 1] == packet { above + [mixed[mixed.size - 1]] } else { above }
+}

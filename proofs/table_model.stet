@@ -146,3 +146,90 @@ proof fn stacking_ignores_items<T: Exact>(
     pile_ignores_items(pile_count, clumps, taken - 1, items, places, deck)
   }
 }
+
+pub proof fn every_riffle_keeps_packets<T: Exact>(made: [Move], items: [T]) {
+  require every move in made { is_possible(move, items.size) }
+  claim every at, move in made {
+    if move is :riffle(sources) {
+      keeps_packets_in_order(
+        after_moves(made[..at], items),
+        sources,
+        after_moves(made[..at + 1], items),
+      )
+    }
+  } by {
+    moves_keep_size(made[..at], items)
+    prove identical(made[..at + 1][..at], made[..at])
+    if made[at] is :riffle(sources) {
+      riffle_keeps_packets(after_moves(made[..at], items), sources)
+    }
+  }
+}
+
+pub proof fn riffle_keeps_packets<T: Exact>(deck: [T], sources: [Packet]) {
+  require sources.size == deck.size
+  claim keeps_packets_in_order(deck, sources, riffled(deck, sources))
+
+  top_size = sources.count(source => source == :top)
+  weaving_keeps_packets(deck[..top_size], deck[top_size..], sources)
+}
+
+proof fn weaving_keeps_packets<T: Exact>(top: [T], bottom: [T], sources: [Packet]) {
+  require top.size == sources.count(source => source == :top)
+  require top.size + bottom.size == sources.size
+  claim woven(top, bottom, sources).size == sources.size
+  claim identical(items_from(:top, sources, woven(top, bottom, sources)), top)
+  claim identical(items_from(:bottom, sources, woven(top, bottom, sources)), bottom)
+
+  if sources.last() is some(source) {
+    above = sources[..sources.size - 1]
+    if source == :top {
+      weaving_keeps_packets(top[..top.size - 1], bottom, above)
+    } else {
+      weaving_keeps_packets(top, bottom[..bottom.size - 1], above)
+    }
+  }
+}
+
+proof fn moves_keep_size<T: Exact>(made: [Move], items: [T]) {
+  claim after_moves(made, items).size == items.size
+
+  if made.last() is some(move) {
+    earlier = made[..made.size - 1]
+    moves_keep_size(earlier, items)
+    deck = after_moves(earlier, items)
+    if is_possible(move, deck.size) {
+      if move is :riffle(sources) { riffle_keeps_packets(deck, sources) }
+      if move is :overhand(clumps) { piles_hold_deck(deck, 1, clumps) }
+      if move is :pile_deal(pile_count, clumps) { piles_hold_deck(deck, pile_count, clumps) }
+    }
+  }
+}
+
+proof fn piles_hold_deck<T: Exact>(deck: [T], pile_count: PileCount, clumps: [ClumpSize]) {
+  require clumps.sum() == deck.size
+  claim stacked_piles(deck, pile_count, clumps, pile_count).size == deck.size
+
+  if clumps.last() is some(clump) {
+    piles_hold_deck(deck[..deck.size - clump], pile_count, clumps[..clumps.size - 1])
+    last_clump_lands_once(deck, pile_count, clumps, pile_count)
+  } else {
+    later_piles_are_empty(deck, pile_count, clumps, pile_count)
+  }
+}
+
+proof fn last_clump_lands_once<T: Exact>(
+  deck: [T],
+  pile_count: PileCount,
+  clumps: [ClumpSize],
+  taken: Int,
+) {
+  require clumps.size > 0, clumps[clumps.size - 1] <= deck.size
+
+  spec turn = clumps.size - 1
+  claim stacked_piles(deck, pile_count, clumps, taken).size
+    == stacked_piles(deck[..deck.size - clumps[turn]], pile_count, clumps[..turn], taken).size
+      + if turn % pile_count < taken { clumps[turn] } else { 0 }
+
+  if taken > 0 { last_clump_lands_once(deck, pile_count, clumps, taken - 1) }
+}
