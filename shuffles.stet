@@ -37,7 +37,7 @@ pub fn perform<T, E>(
 ) -> Shuffled<T> fails E | BadRandomNumber {
   claim if succeeds { is_permutation(result.items, old items) }
   claim if succeeds { result.record.turns(old items, result.items) }
-  claim if succeeds { follows(routine, result.record.moves) }
+  claim if succeeds { follows(routine, result.record) }
   claim if succeeds {
     identical(result.items, after_moves(result.record.moves, old items))
   }
@@ -66,7 +66,7 @@ pub fn perform<T, E>(
 // Returns the record that `perform` would for `size` items, without needing the items.
 pub fn plan<E>(routine: [Step], size: Size, below: fn(Limit) -> Int fails E) -> Record
     fails E | BadRandomNumber {
-  claim if succeeds { result.order.size == size and follows(routine, result.moves) }
+  claim if succeeds { result.order.size == size and follows(routine, result) }
 
   var record = Record.new(size)
   for step in routine {
@@ -114,7 +114,8 @@ pub fn recommended_riffles(size: Size, max_distance: F64) -> Size fails BadDista
   OrderCounts.new(size).fewest_riffles(max_distance)
 }
 
-// Whether there's one move for each step, of the kind that it asks for.
-spec fn follows(routine: [Step], made: [Move]) -> Bool {
-  made.size == routine.size and every at, step in routine { step.allows(made[at]) }
+// Whether there's one move for each step, which its kind and its clumsiness allow.
+spec fn follows(routine: [Step], record: Record) -> Bool {
+  record.moves.size == routine.size
+    and every at, step in routine { step.allows(record.moves[at], record.order.size) }
 }

@@ -32,7 +32,7 @@ pub BadRandomNumber is Shown {
 
 // Chooses the move that the hands make when they try this step on `size` items.
 internal fn Step.choose_move<E>(self, size: Size, below: fn(Limit) -> Int fails E) -> Move {
-  claim if succeeds { result.fits(size) and @allows(result) }
+  claim if succeeds { result.fits(size) and @allows(result, size) }
 
   match self {
     :cut(clumsiness) => :cut(choose_cut(size, clumsiness, below))
@@ -42,20 +42,40 @@ internal fn Step.choose_move<E>(self, size: Size, below: fn(Limit) -> Int fails 
   }
 }
 
-// Whether the move is of the kind that the step asks for.
-pub spec fn Step.allows(self, move: Move) -> Bool {
+// Whether the move is of the kind that the step asks for, and hands that clumsy could make it.
+pub spec fn Step.allows(self, move: Move, size: Int) -> Bool {
   match self {
-    :cut(_) => move is :cut(_)
-    :riffle(_) => move is :riffle(_)
-    :overhand(_) => move is :overhand(_)
-    :pile_deal(piles, _) => move is :pile_deal(dealt_piles, _) and dealt_piles == piles
+    :cut(clumsiness) => move is :cut(count) and allows_cut(clumsiness, size, count)
+    :riffle(clumsiness) => move is :riffle(sources) and allows_packets(clumsiness, sources)
+    :overhand(clumsiness) => move is :overhand(clumps) and allows_clumps(clumsiness, clumps)
+    :pile_deal(piles, clumsiness) => {
+      move is :pile_deal(dealt_piles, clumps)
+        and dealt_piles == piles
+        and allows_clumps(clumsiness, clumps)
+    }
+  }
+}
+
+pub spec fn allows_cut(clumsiness: Clumsiness, size: Int, count: Int) -> Bool {
+  if size < 2 { return count == 0 }
+  missed_by = size / 2 - min(count, size - count)
+  0 < count < size and 100 * missed_by <= clumsiness * (size / 2 - 1)
+}
+
+pub spec fn allows_packets(clumsiness: Clumsiness, sources: [Packet]) -> Bool {
+  clumsiness < 100 or every source in sources { source == sources[0] }
+}
+
+pub spec fn allows_clumps(clumsiness: Clumsiness, clumps: [ClumpSize]) -> Bool {
+  match clumsiness {
+    0 => every clump in clumps { clump == 1 }
+    100 => clumps.size <= 1
+    else => true
   }
 }
 
 fn choose_cut<E>(size: Size, clumsiness: Clumsiness, below: fn(Limit) -> Int fails E) -> Size {
-  claim if succeeds {
-    if size < 2 { result == 0 } else { 0 < result < size }
-  }
+  claim if succeeds { allows_cut(clumsiness, size, result) }
 
   if size < 2 { return 0 }
   half = size / 2
@@ -71,7 +91,7 @@ fn choose_packets<E>(
   clumsiness: Clumsiness,
   below: fn(Limit) -> Int fails E,
 ) -> List<Packet> {
-  claim if succeeds { result.size == size }
+  claim if succeeds { result.size == size and allows_packets(clumsiness, result) }
 
   var sources = List<Packet>()
   for clump in choose_clumps(size, clumsiness, below) {
@@ -86,7 +106,7 @@ fn choose_clumps<E>(
   clumsiness: Clumsiness,
   below: fn(Limit) -> Int fails E,
 ) -> List<ClumpSize> {
-  claim if succeeds { result.sum() == size }
+  claim if succeeds { result.sum() == size and allows_clumps(clumsiness, result) }
 
   var clumps = List<ClumpSize>()
   for at in 0..size {
