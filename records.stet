@@ -82,7 +82,11 @@ pub fn Record.undo<T>(self, take items: List<T>) -> List<T> fails WrongSize {
 }
 
 // Counts the runs and the neighbors that survived the moves.
-pub fn Record.survivors(self) -> Survivors { survivors.count_in(@order) }
+pub fn Record.survivors(self) -> Survivors {
+  claim result.describes(@order)
+
+  survivors.count_in(@order)
+}
 
 // Whether the recorded moves turn `before` into `after`.
 pub spec fn Record.turns<T: Exact>(self, before: [T], after: [T]) -> Bool {

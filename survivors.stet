@@ -20,9 +20,19 @@ pub data Survivors {
 
 pub fn count_in(order: [Size]) -> Survivors {
   proved require orders.is_order(order)
+  claim result.describes(order)
 
   var neighbors = 0, swapped_neighbors = 0, runs = 0, longest_run = 0, stretch = 1
   for place in 1..order.size {
+    invariant neighbors == range_list(1, place).count(at => follows_neighbor(order, at))
+    invariant swapped_neighbors == range_list(1, place).count(at => order[at - 1] == order[at] + 1)
+    invariant runs == range_list(1, place)
+      .count(at => follows_neighbor(order, at) and not follows_neighbor(order, at - 1))
+    invariant place <= order.size or order.size == 0
+    invariant 1 <= stretch <= place
+    invariant if order.size > 0 { stretch == stretch_to(order, place - 1) }
+    invariant is_longest_run(order, place, longest_run)
+
     if order[place] == order[place - 1] - 1 { swapped_neighbors += 1 }
     if order[place] == order[place - 1] + 1 {
       neighbors += 1
@@ -34,16 +44,64 @@ pub fn count_in(order: [Size]) -> Survivors {
     }
   }
 
-  rising_sequences = count_rising_sequences(orders.inverse(order))
+  places = orders.inverse(order)
+  rising_sequences = count_rising_sequences(places)
+  prove every item in 0..order.size {
+    starts_sequence(order, item) == (item == 0 or places[item] < places[item - 1])
+  }
+
   Survivors { neighbors, swapped_neighbors, runs, longest_run, rising_sequences }
 }
 
 // A new sequence starts at each item that now lies above the one that it used to follow.
 fn count_rising_sequences(places: [Size]) -> Size {
+  claim result
+    == range_list(0, places.size).count(item => item == 0 or places[item] < places[item - 1])
+
   var sequences = 0
   for item, place in places {
     if item == 0 or place < places[item - 1] { sequences += 1 }
   }
 
   sequences
+}
+
+// Whether these are the true counts for a deck in this order.
+pub spec fn Survivors.describes(self, order: [Size]) -> Bool {
+  below_top = range_list(1, order.size)
+  @neighbors == below_top.count(at => follows_neighbor(order, at))
+    and @swapped_neighbors == below_top.count(at => order[at - 1] == order[at] + 1)
+    and @runs
+      == below_top.count(at => follows_neighbor(order, at) and not follows_neighbor(order, at - 1))
+    and is_longest_run(order, order.size, @longest_run)
+    and @rising_sequences == range_list(0, order.size).count(item => starts_sequence(order, item))
+}
+
+// Whether the item at this place is still just below the one that it began below.
+pub spec fn follows_neighbor(order: [Size], at: Int) -> Bool {
+  0 < at < order.size and order[at] == order[at - 1] + 1
+}
+
+// How many items end at this place that are just as they were.
+pub spec fn stretch_to(order: [Size], at: Int) -> Int {
+  claim result >= 1
+
+  if follows_neighbor(order, at) { stretch_to(order, at - 1) + 1 } else { 1 }
+}
+
+// Whether the longest run above `end` has this many items, which is 0 if there's none.
+pub spec fn is_longest_run(order: [Size], end: Int, length: Int) -> Bool {
+  (every at in 1..end {
+    if follows_neighbor(order, at) { stretch_to(order, at) <= length }
+  })
+    and (length == 0 or any at in 1..end {
+      follows_neighbor(order, at) and stretch_to(order, at) == length
+    })
+}
+
+// Whether picking out this item takes a new pass, since the one before it isn't anywhere above it.
+pub spec fn starts_sequence(order: [Size], item: Int) -> Bool {
+  every above in 0..order.size {
+    every below in above + 1..order.size { not (order[above] == item - 1 and order[below] == item) }
+  }
 }
