@@ -1,3 +1,4 @@
+import big { Integer }
 import shuffles { Step, riffle_distance }
 
 test "a deck of 52 has the distances that Bayer and Diaconis published" {
@@ -66,4 +67,53 @@ type Riffles = Int where 0 <= it <= 80
 
 test "another riffle never leaves a deck further from uniform" (size: DeckSize, riffles: Riffles) {
   expect 0.0 <= riffle_distance(size, riffles + 1) <= riffle_distance(size, riffles) <= 1.0
+}
+
+// Returns the number of ways to choose `count` of `total` things.
+fn binomial(total: Integer, count: Size) -> Integer {
+  var ways = Integer.from_int(1)
+  for chosen in 0..count {
+    division = ways.mul(total.sub_int(chosen)).div_rem_floor(Integer.from_int(chosen + 1))
+    ways = (division else panic("the divisor isn't 0")).quotient
+  }
+
+  ways
+}
+
+// The paper's sum as it's written, with none of the package's shortcuts: it has the closed form of
+// the Eulerian numbers, a term for every number of rising sequences, and no limit on the riffles.
+fn distance_by_the_paper(size: Size, riffles: Size) -> F64 {
+  var orders = Integer.from_int(1)
+  for factor in 1..=size { orders = orders.mul_int(factor) }
+
+  packets = Integer.from_int(2).pow(riffles)
+  outcomes = packets.pow(size)
+  var differences = Integer.from_int(0)
+  for sequences in 1..=size {
+    var alike = Integer.from_int(0)
+    for term in 0..sequences {
+      part =
+        binomial(Integer.from_int(size + 1), term).mul(Integer.from_int(sequences - term).pow(size))
+      alike = if term % 2 == 0 { alike.add(part) } else { alike.sub(part) }
+    }
+
+    ways = binomial(packets.add_int(size - sequences), size)
+    differences = differences.add(alike.mul(ways.mul(orders).sub(outcomes).abs()))
+  }
+
+  differences.divide_to_float(orders.mul(outcomes).mul_int(2)) else panic("it's at most 1")
+}
+
+type SmallDeck = Int where 0 <= it <= 30
+type FewRiffles = Int where 0 <= it <= 24
+
+test "the distance is the one that the paper's sum gives" (size: SmallDeck, riffles: FewRiffles) {
+  expect riffle_distance(size, riffles) == distance_by_the_paper(size, riffles)
+}
+
+test "a distance is only 0 once the true one is too small for an F64" {
+  size = each(3, 12)
+  riffles = each(1070..1080)
+  expect riffle_distance(size, riffles) == distance_by_the_paper(size, riffles)
+  expect riffle_distance(size, 1070) > 0.0 and riffle_distance(size, 1079) == 0.0
 }
