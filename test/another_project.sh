@@ -66,6 +66,31 @@ no number of riffles is exactly uniform, so allow a distance above 0
 a distance from uniform has to be from 0 to 1
 END
 
+echo "A user can prove that their own kind of item comes back, and a million of them do."
+cat > src/main.stet <<'END'
+import random
+import cards/shuffles { Step }
+
+data Card { number: Int, is_red: Bool }
+
+fn comes_back(routine: [Step], cards: List<Card>, seed: Int) -> Bool {
+  claim if succeeds { result }
+
+  var rng = random.new(seed)
+  shuffled = shuffles.perform(routine, cards, n => rng.below(n))
+  restored = shuffled.record.undo(shuffled.items) catch _ { return false }
+  restored == cards
+}
+
+fn main() {
+  cards = List.filled_by(1_000_000, number => Card { number, is_red: number % 2 == 0 })
+  routine: List<Step> = [:riffle(0), :overhand(70), :pile_deal(3, 5), :riffle(20), :cut(40)]
+  Console.print("{comes_back(routine, cards, 7)}")
+}
+END
+stet prove
+echo true | expect_output
+
 echo "A user can't change a record's moves or its order without the other."
 for field in moves order; do
   cat > src/main.stet <<END
