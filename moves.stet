@@ -73,7 +73,6 @@ fn interleave(deck: [Size], sources: [Packet]) -> List<Size> {
   top_size = sources.count(source => source == :top)
   var riffled = List<Size>(), next_top = 0, next_bottom = top_size
   for at, source in sources {
-    invariant riffled.size == at
     invariant next_top == sources[..at].count(each => each == :top)
     invariant next_bottom == top_size + at - next_top
     invariant riffled

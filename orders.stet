@@ -42,7 +42,6 @@ pub fn send_to<T>(edit items: [T], destinations: [Size], sources: [Size]) {
     while pending[place] != place {
       decreases range_list(0, pending.size).count(i => i != place and pending[i] != i)
       invariant pending.size == items.size and pending.all_distinct(each => each)
-      invariant is_permutation(items, old items)
       invariant every i in 0..place { pending[i] == i }
 
       destination = pending[place]

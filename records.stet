@@ -48,6 +48,9 @@ pub fn Record.add(edit self, take move: Move) fails WrongSize {
 
   if not move.fits(@order.size) { fail WrongSize { record_size: @order.size } }
   @order = move.made_on(@order)
+
+  // With this, the order is quickly seen to be a rearrangement of the same places.
+  prove @order.size == old @order.size and is_permutation(@order, range_list(0, old @order.size))
   @moves.push(move)
 }
 

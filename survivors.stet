@@ -28,8 +28,6 @@ pub fn count_in(order: [Size]) -> Survivors {
     invariant swapped_neighbors == range_list(1, place).count(at => order[at - 1] == order[at] + 1)
     invariant runs == range_list(1, place)
       .count(at => follows_neighbor(order, at) and not follows_neighbor(order, at - 1))
-    invariant place <= order.size or order.size == 0
-    invariant 1 <= stretch <= place
     invariant if order.size > 0 { stretch == stretch_to(order, place - 1) }
     invariant is_longest_run(order, place, longest_run)
 

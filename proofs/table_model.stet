@@ -159,7 +159,6 @@ pub proof fn every_riffle_keeps_packets<T: Exact>(made: [Move], items: [T]) {
     }
   } by {
     moves_keep_size(made[..at], items)
-    prove identical(made[..at + 1][..at], made[..at])
     if made[at] is :riffle(sources) {
       riffle_keeps_packets(after_moves(made[..at], items), sources)
     }
@@ -200,7 +199,11 @@ proof fn moves_keep_size<T: Exact>(made: [Move], items: [T]) {
     deck = after_moves(earlier, items)
     if is_possible(move, deck.size) {
       if move is :riffle(sources) { riffle_keeps_packets(deck, sources) }
+
+      // An overhand shuffle is a deal onto one pile.
       if move is :overhand(clumps) { piles_hold_deck(deck, 1, clumps) }
+
+      // A deal puts each clump on just one of its piles.
       if move is :pile_deal(pile_count, clumps) { piles_hold_deck(deck, pile_count, clumps) }
     }
   }
@@ -214,6 +217,7 @@ proof fn piles_hold_deck<T: Exact>(deck: [T], pile_count: PileCount, clumps: [Cl
     piles_hold_deck(deck[..deck.size - clump], pile_count, clumps[..clumps.size - 1])
     last_clump_lands_once(deck, pile_count, clumps, pile_count)
   } else {
+    // With no clumps, every pile is empty.
     later_piles_are_empty(deck, pile_count, clumps, pile_count)
   }
 }
