@@ -19,6 +19,7 @@ pub fn undo_restores(routine: [Step], items: List<Text>, take numbers: List<Int>
 
 // Whoever makes a record's moves on a deck, `undo` gives back the deck that they began with.
 pub fn undo_reverses_moves(record: Record, original: List<Text>, shuffled: List<Text>) -> Bool {
+  claim never panics
   claim if original.size == record.order.size and shuffled == after_moves(record.moves, original) {
     result
   }
@@ -51,9 +52,10 @@ pub fn riffle_once(
   shuffles.perform([:riffle(clumsiness)], items, _ => numbers.pop() else fail OutOfNumbers {})
 }
 
-// A routine never fails while its random numbers are in range.
+// A routine never fails or panics while its random numbers are in range.
 pub fn perform_in_range(routine: [Step], items: List<Text>, take numbers: List<Int>) {
   claim succeeds
+  claim never panics
 
   _ = shuffles.perform(routine, items, limit => (numbers.pop() else 0).floor_mod(limit))
 }
