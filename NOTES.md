@@ -18,11 +18,12 @@
 
 ## Other rules
 - A cut of two or more items leaves at least one in each packet, and every allowed place is equally
-  likely. A neat cut of an odd deck falls on either side of the middle item.
+  likely. A neat cut of an odd deck falls on either side of the middle item. The reach of a clumsy
+  one is its percentage of the way from there to a packet of one item, rounded down.
 - A riffle may have an empty packet, as the ideal model requires, and then changes nothing.
 - At clumsiness 100 the whole deck sticks together, so any step but a cut changes nothing.
 - A step that leaves nothing to chance uses no random numbers, and an ideal riffle uses one coin
-  toss (`n` is 2) for each item.
+  toss (`n` is 2) for each item. A riffle at 100 uses one toss, for the packet that holds the deck.
 - There may be more piles than items, and a deck may be empty.
 - Items are told apart by where they began, even if they're equal, both in the counts and in the
   distance. The top and bottom items aren't neighbors.

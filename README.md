@@ -45,7 +45,7 @@ one that comes from a user with `shuffles.Clumsiness.of(n)`.
 |-|-|
 | `perform(routine, items, below)` | The shuffled `items` and their `record`. It fails if a random number is out of range. |
 | `plan(routine, size, below)` | Just the record, for that many items. |
-| `record.moves`, `record.order` | What the hands did in each step, and the original place of each item. |
+| `record.moves`, `record.order` | What the hands did in each step, and the original place of each item. A move prints as `cut(9)` or `overhand([3, 1])`. |
 | `record.undo(items)`, `record.apply(items)` | The items with the shuffle reversed, or repeated. They fail for the wrong number of items. |
 | `Record.new(size)`, `record.add(move)` | A record of your own moves, or a replay one move at a time. |
 | `record.survivors()` | The counts of `neighbors` that are still in order, `swapped_neighbors`, unbroken `runs` of two or more, the `longest_run`, and `rising_sequences`. |
@@ -58,20 +58,38 @@ millisecond for 52 items, 0.2 seconds for 1,000 and 5 seconds for 3,000. A recom
 little longer, and far longer for an extreme distance: 1e-300 takes a minute for 416 items.
 
 ## What's proved
-- A routine returns exactly the items that it was given, and records one move of the right kind for
-  each step. It doesn't fail if it gets random numbers that are in range.
-- Undoing the record restores the original order, and applying it repeats the shuffle.
-- A riffle never changes the order within either packet.
+- A routine returns exactly the items that it was given. It doesn't fail or panic if it gets random
+  numbers that are in range.
+- The record tells what happened. Making its `moves` one after another, as table_model.stet defines
+  them, gives the items that `perform` or `apply` returns, and gives the record's `order`.
+- `undo` reverses those moves, and so restores the original order.
+- No riffle in a routine changes the order within either packet. That's proved of the items that
+  `perform` returns after a riffle, and of the deck before and after each riffle of a longer routine.
+- There's one move of the right kind for each step. A cut stays within the reach of its clumsiness,
+  no items stick together in an overhand shuffle or a deal at 0, and all of them do at 100, in a
+  riffle too. The chance of each move is only tested.
+- The five counts of `survivors` are the true ones for the record's order.
 - The recommended number of riffles has a `riffle_distance` within yours, and no smaller number
   does. That `riffle_distance` is the true distance is only tested.
+- The package's indexes and arithmetic are safe.
 
-The proofs about items are checked for lists of Text. The package only ever swaps items, and never
-looks at them. Its own indexes and arithmetic are proved safe, apart from a few explicit checks of
-its consistency, which run on every call.
+The proofs about items are checked for lists of text, and for random numbers that come from any
+list. The package only ever swaps items, and never looks at them. To prove a rule for your own type,
+put a claim on a function that calls the package, as test/another_project.sh does.
+
+## What's checked at run time
+- That each random number is in range, and that a move or a list of items fits its record.
+- Three checks in the calculation of a distance, which would panic: that its numbers aren't too
+  large to hold, and that its two divisions can be done. The proof about the recommendation only
+  covers calls that return.
 
 ## What's only tested
-- That each move does what its record says, against a model that handles cards one at a time.
-- How clumsiness and the random numbers choose a move, and that the same numbers give the same one.
-- The counts of runs and neighbors, against a search of the shuffled deck.
-- The distances, against Bayer and Diaconis's table for 52 cards, a separate exact calculation for
-  up to 1,000, and every possible outcome of the package's own riffles on small decks.
+- The chance of each move, by trying every sequence of random numbers: cuts at every clumsiness on
+  eleven decks of 2 to 203 items, and the other steps at five clumsinesses on three items.
+- Which numbers `plan` and `perform` ask for and which moves they then choose, against a plain
+  model at every clumsiness, and that the same numbers give the same shuffle.
+- The distances, against Bayer and Diaconis's table for 52 cards, their sum written out in full for
+  up to 30, a separate exact calculation at a few sizes up to 1,000, and every possible outcome of
+  the package's own riffles on small decks.
+- That another project can add the package, run the example above and the demo, print moves and
+  failures, and shuffle and restore a million items.
