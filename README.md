@@ -64,7 +64,7 @@ little longer, and far longer for an extreme distance: 1e-300 takes a minute for
   them, gives the items that `perform` or `apply` returns, and gives the record's `order`.
 - `undo` reverses those moves, and so restores the original order.
 - No riffle in a routine changes the order within either packet. That's proved of the items that
-  `perform` returns after a riffle, and of the deck before and after each riffle of a longer routine.
+  `perform` returns after a riffle, and of the deck at each riffle of a longer routine.
 - There's one move of the right kind for each step. A cut stays within the reach of its clumsiness,
   no items stick together in an overhand shuffle or a deal at 0, and all of them do at 100, in a
   riffle too. The chance of each move is only tested.
