@@ -66,6 +66,30 @@ no number of riffles is exactly uniform, so allow a distance above 0
 a distance from uniform has to be from 0 to 1
 END
 
+echo "A user can save a record's moves as JSON, and undo the shuffle after reading them back."
+cat > src/main.stet <<'END'
+import json { Json }
+import cards/shuffles { Move, Record, Step }
+
+data Game is Json { cards: List<Text>, moves: List<Move> }
+
+fn main() {
+  routine: List<Step> = [:riffle(0), :pile_deal(2, 0), :cut(0), :overhand(0)]
+  shuffled = shuffles.perform<Text>(routine, ["A", "2", "3"], _ => 0)
+  saved = json.encode(Game { cards: shuffled.items, moves: shuffled.record.moves })
+  Console.print(saved)
+
+  game = json.decode<Game>(saved)
+  var record = Record.new(game.cards.size)
+  for move in game.moves { record.add(move) }
+  Console.print(record.undo(game.cards).join(" "))
+}
+END
+expect_output <<'END'
+{"cards":["3","2","A"],"moves":[{"riffle":["top","top","top"]},{"pile_deal":[2,[1,1,1]]},{"cut":1},{"overhand":[1,1,1]}]}
+A 2 3
+END
+
 echo "A user can prove that their own kind of item comes back, and a million of them do."
 cat > src/main.stet <<'END'
 import random
