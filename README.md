@@ -52,6 +52,9 @@ one that comes from a user with `shuffles.Clumsiness.of(n)`.
 | `riffle_distance(size, riffles)` | The total variation distance from uniform after that many ideal riffles, from 0 to 1. |
 | `recommended_riffles(size, max_distance)` | The fewest ideal riffles that come within that distance. It fails for one outside 0 to 1, and for 0 if there are two or more items. |
 
+Steps, moves and counts can be fields of your own `Json` or `Bytes` types. To keep a record, save
+its `moves`, and later `add` each of them to a `Record.new` of the same size.
+
 A routine of five steps on a million items takes about 0.2 seconds. Distances are worked out in
 exact integers and rounded once, so their time grows with about the cube of the size: under a
 millisecond for 52 items, 0.2 seconds for 1,000 and 5 seconds for 3,000. A recommendation takes a
@@ -91,5 +94,6 @@ put a claim on a function that calls the package, as test/another_project.sh doe
 - The distances, against Bayer and Diaconis's table for 52 cards, their sum written out in full for
   up to 30, a separate exact calculation at a few sizes up to 1,000, and every possible outcome of
   the package's own riffles on small decks.
+- That steps, moves and counts read back from JSON and bytes as they were saved.
 - That another project can add the package, run the example above and the demo, print moves and
-  failures, and shuffle and restore a million items.
+  failures, undo a shuffle from saved moves, and shuffle and restore a million items.

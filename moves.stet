@@ -1,6 +1,8 @@
 // What each move does to a deck. Nothing here is random, since a Move holds every choice that the
 // hands made. A deck is a list of numbers that stand for the items, with the top one first.
 
+import bytes { Bytes }
+import json { Json }
 import ./table_model
 
 // One of the two packets that a deck is cut into for a riffle.
@@ -34,6 +36,9 @@ pub Move is Shown {
     }
   }
 }
+
+// A type that's Shown can only be saved in the formats that it names. These write a move's parts.
+pub Move is Json, Bytes
 
 // Whether the move could have been made on a deck of this size.
 pub fn Move.fits(self, size: Size) -> Bool {
