@@ -117,3 +117,9 @@ test "a distance is only 0 once the true one is too small for an F64" {
   expect riffle_distance(size, riffles) == distance_by_the_paper(size, riffles)
   expect riffle_distance(size, 1070) > 0.0 and riffle_distance(size, 1079) == 0.0
 }
+
+// A larger deck takes more riffles to get there. These were worked out in Python's integers too.
+test "a full deck's distance isn't cut off before it's too small for an F64" {
+  distances = List.filled_by(4, at => riffle_distance(52, 1078 + at).bits())
+  expect distances == [3, 1, 1, 0]
+}
