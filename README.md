@@ -52,6 +52,10 @@ one that comes from a user with `shuffles.Clumsiness.of(n)`.
 | `riffle_distance(size, riffles)` | The total variation distance from uniform after that many ideal riffles, from 0 to 1. |
 | `recommended_riffles(size, max_distance)` | The fewest ideal riffles that come within that distance. It fails for one outside 0 to 1, and for 0 if there are two or more items. |
 
+A call that fails doesn't hand your items back. That only matters for a `unique` type, since other
+items are copied if you still use them. For unique ones, call `plan` and then `apply` in place of
+`perform`, and check their number against `record.order.size` before an `apply` or an `undo`.
+
 Steps, moves and counts can be fields of your own `Json` or `Bytes` types. To keep a record, save
 its `moves`, and later `add` each of them to a `Record.new` of the same size.
 
@@ -61,8 +65,8 @@ millisecond for 52 items, 0.2 seconds for 1,000 and 5 seconds for 3,000. A recom
 little longer, and far longer for an extreme distance: 1e-300 takes a minute for 416 items.
 
 ## What's proved
-- A routine returns exactly the items that it was given. It doesn't fail or panic if it gets random
-  numbers that are in range.
+- A routine that succeeds returns exactly the items that it was given. It doesn't fail or panic if
+  it gets random numbers that are in range.
 - The record tells what happened. Making its `moves` one after another, as table_model.stet defines
   them, gives the items that `perform` or `apply` returns, and gives the record's `order`.
 - `undo` reverses those moves, and so restores the original order.

@@ -54,7 +54,8 @@ pub fn Record.add(edit self, take move: Move) fails WrongSize {
   @moves.push(move)
 }
 
-// Returns the items as the recorded moves leave them.
+// Returns the items as the recorded moves leave them. If there aren't `order.size` of them it
+// fails, and any that can't be copied are lost.
 pub fn Record.apply<T>(self, take items: List<T>) -> List<T> fails WrongSize {
   claim fails == (old items.size != @order.size)
   claim if succeeds {
@@ -69,7 +70,8 @@ pub fn Record.apply<T>(self, take items: List<T>) -> List<T> fails WrongSize {
   items
 }
 
-// Reverses the recorded moves, and so returns shuffled items in their original order.
+// Reverses the recorded moves, and so returns shuffled items in their original order. It fails
+// as `apply` does.
 pub fn Record.undo<T>(self, take items: List<T>) -> List<T> fails WrongSize {
   claim fails == (old items.size != @order.size)
   claim if succeeds {

@@ -30,6 +30,8 @@ pub data Shuffled<T> { items: List<T>, record: Record }
 //
 //     var rng = random.new(seed)
 //     shuffled = shuffles.perform([:riffle(20), :cut(30)], cards, n => rng.below(n))
+//
+// If it fails, items that can't be copied are lost. For those, call `plan` and then `Record.apply`.
 pub fn perform<T, E>(
   routine: [Step],
   take items: List<T>,

@@ -109,6 +109,16 @@ test "coin tosses can drive an ideal riffle, until they run out" {
   ) fails OutOfTosses {}
 }
 
+unique type Ticket { number: Int }
+
+test "planning first keeps items that can't be copied, even if the random numbers fail" {
+  tickets = List.filled_by(3, number => Ticket { number })
+  expect shuffles.plan([:riffle(0)], tickets.size, n => n) fails shuffles.BadRandomNumber { .. }
+
+  record = shuffles.plan([:overhand(0)], tickets.size, n => n)
+  expect record.apply(tickets).map(ticket => ticket.number) == [2, 1, 0]
+}
+
 test "a source that counts from 1 is refused" {
   expect shuffles.plan([:riffle(0)], 4, n => n) fails shuffles.BadRandomNumber(bad)
     and "{bad}" == "the random number 2 isn't at least 0 and below 2"
