@@ -82,7 +82,9 @@ little longer, and far longer for an extreme distance: 1e-300 takes a minute for
 
 The proofs about items are checked for lists of text, and for random numbers that come from any
 list. The package only ever swaps items, and never looks at them. To prove a rule for your own type,
-put a claim on a function that calls the package, as test/another_project.sh does.
+put a claim on a function that calls the package, as test/another_project.sh does. That works for
+`claim never panics` too, but `must not panic` refuses a file that calls `perform`, since it can't
+use those proofs.
 
 ## What's checked at run time
 - That each random number is in range, and that a move or a list of items fits its record.

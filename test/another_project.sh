@@ -90,7 +90,7 @@ expect_output <<'END'
 A 2 3
 END
 
-echo "A user can prove that their own kind of item comes back, and a million of them do."
+echo "A user can prove that their own kind of item comes back with no panic, and a million of them do."
 cat > src/main.stet <<'END'
 import random
 import cards/shuffles { Step }
@@ -99,6 +99,7 @@ data Card { number: Int, is_red: Bool }
 
 fn comes_back(routine: [Step], cards: List<Card>, seed: Int) -> Bool {
   claim if succeeds { result }
+  claim never panics
 
   var rng = random.new(seed)
   shuffled = shuffles.perform(routine, cards, n => rng.below(n))
