@@ -7,6 +7,16 @@
   the middle, and for the other moves the chance that an item sticks to the one before it.
 - **Which "distance from uniform"?** Here it's total variation distance, and an ideal riffle is the
   Gilbert-Shannon-Reeds one, as in Bayer and Diaconis's "seven shuffles" paper.
+- **Should a recommendation use the exact distance?** It uses the nearest F64, so the true distance
+  can exceed yours by that rounding: by 3e-17 for 52 items and 0.33406099946815154, and by 38% for
+  5e-324, the smallest F64. An exact test would never exceed it. But it would ask for two riffles of
+  three items at `1.0 / 3.0`, though one gives exactly a third, since that F64 is just below it.
+- **Should a failed call hand back items that can't be copied?** Now they're lost, as the last rule
+  below says. Editing the list in place would keep them, but the spec says to return the items, and
+  every caller would have to change.
+- **How large a deck needs a distance?** The exact calculation takes minutes for 10,000 items, and
+  no size is refused, so a call for a million doesn't finish. Larger decks would need an estimate,
+  which wouldn't be right to the last digit, or else a limit that the call fails above.
 
 ## Rules that must always hold
 1. A routine gives back exactly the items that I gave it, with none lost and none doubled.

@@ -61,8 +61,9 @@ its `moves`, and later `add` each of them to a `Record.new` of the same size.
 
 A routine of five steps on a million items takes about 0.2 seconds. Distances are worked out in
 exact integers and rounded once, so their time grows with about the cube of the size: under a
-millisecond for 52 items, 0.2 seconds for 1,000 and 5 seconds for 3,000. A recommendation takes a
-little longer, and far longer for an extreme distance: 1e-300 takes a minute for 416 items.
+millisecond for 52 items, 0.2 seconds for 1,000, 5 seconds for 3,000 and minutes for 10,000. No size
+is refused, so limit one that comes from a user. A recommendation takes a little longer, and far
+longer for an extreme distance: 1e-300 takes a minute for 416 items.
 
 ## What's proved
 - A routine that succeeds returns exactly the items that it was given. It doesn't fail or panic if
@@ -77,7 +78,7 @@ little longer, and far longer for an extreme distance: 1e-300 takes a minute for
   riffle too. The chance of each move is only tested.
 - The five counts of `survivors` are the true ones for the record's order.
 - The recommended number of riffles has a `riffle_distance` within yours, and no smaller number
-  does. That `riffle_distance` is the true distance is only tested.
+  does. That `riffle_distance` is the true distance, rounded to the nearest F64, is only tested.
 - The package's indexes and arithmetic are safe.
 
 The proofs about items are checked for lists of text, and for random numbers that come from any
