@@ -1,22 +1,7 @@
 # Notes
 
 ## Open questions
-- **What is a "run"?** The spec could mean items that are still side by side in their old order, or
-  the rising sequences of riffle theory, which may have other items between them. Both are counted.
-- **What is clumsiness?** The spec gives no model. Here it's a percentage: how far a cut may miss
-  the middle, and for the other moves the chance that an item sticks to the one before it.
-- **Which "distance from uniform"?** Here it's total variation distance, and an ideal riffle is the
-  Gilbert-Shannon-Reeds one, as in Bayer and Diaconis's "seven shuffles" paper.
-- **Should a recommendation use the exact distance?** It uses the nearest F64, so the true distance
-  can exceed yours by that rounding: by 3e-17 for 52 items and 0.33406099946815154, and by 38% for
-  5e-324, the smallest F64. An exact test would never exceed it. But it would ask for two riffles of
-  three items at `1.0 / 3.0`, though one gives exactly a third, since that F64 is just below it.
-- **Should a failed call hand back items that can't be copied?** Now they're lost, as the last rule
-  below says. Editing the list in place would keep them, but the spec says to return the items, and
-  every caller would have to change.
-- **How large a deck needs a distance?** The exact calculation takes minutes for 10,000 items, and
-  no size is refused, so a call for a million doesn't finish. Larger decks would need an estimate,
-  which wouldn't be right to the last digit, or else a limit that the call fails above.
+None.
 
 ## Rules that must always hold
 1. A routine gives back exactly the items that I gave it, with none lost and none doubled.
@@ -25,6 +10,10 @@
 4. The recommended number of riffles meets my distance, and no smaller number does.
 5. The same random numbers give the same shuffle, and the record tells what really happened.
 6. The counts of runs and neighbors, and the distances, are the true ones.
+7. An audit is true of the very shuffles that my numbers give, with every trial counted exactly once
+   for each sign.
+8. A fair deck's chances are what counting every order would give.
+9. The repeats needed meet my gap, and no fewer did on those same decks.
 
 ## Other rules
 - A cut of two or more items leaves at least one in each packet, and every allowed place is equally
@@ -38,6 +27,21 @@
 - Items are told apart by where they began, even if they're equal, both in the counts and in the
   distance. The top and bottom items aren't neighbors.
 - A recommendation compares your distance with the rounded one that `riffle_distance` returns, and a
-  tie meets it. A distance too small for an F64 is returned as 0.
+  tie meets it. So the true distance can exceed yours by that rounding. A distance too small for an
+  F64 is returned as 0.
 - A failed call drops the items that it was given, unless the caller still has them. For items that
   can't be copied, call `plan` first, and then `apply`.
+- An audit asks for exactly the numbers that its trials would as separate shuffles, one after
+  another. Its memory doesn't grow with its trials.
+- Chances, averages and gaps are exact values rounded once, and are compared as rounded. A tie for
+  the worst sign goes to the earlier one, and a gap that ties with the margin isn't caught.
+- The margin is `2.0 / F64(trials).sqrt()`, as F64 arithmetic gives it. So an allowed gap that you
+  work out that way is never refused as below the margin.
+- Nothing that the package prints calls a routine fair.
+- In a search for the repeats needed, all the decks do the routine once, in turn, before any does it
+  again. No number is asked for after the answer is found.
+- Refusals come before any number is asked for, in this order: no items, no trials, an allowed gap
+  that isn't from 0 to 1, and one below the margin. So a gap of 0 is always refused, and so is any
+  gap with fewer than four trials.
+- A fair deck of no items is refused as an audit of them is, since it has no top or bottom item.
+- 10,000 trials of five steps take about a second at most on 52 cards, and a few seconds on 416.
