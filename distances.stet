@@ -15,9 +15,9 @@ const riffles_that_round_to_zero = 1200
 pub type OrderCounts {
   size: Size,
   // The number of orders, which is the factorial of the size.
-  total: Integer,
+  pub readonly total: Integer,
   // The Eulerian numbers: how many orders have 1 rising sequence, how many have 2, and so on.
-  by_sequences: List<Integer>,
+  pub readonly by_sequences: List<Integer>,
 }
 
 pub fn OrderCounts.new(size: Size) -> OrderCounts {

@@ -5,8 +5,10 @@ pub module
 must only panic explicitly
 
 import ./distances { OrderCounts }
+import ./fair_decks
 import ./moves
 import ./records
+import ./signs
 import ./steps
 import ./survivors
 import ./table_model { after_moves, keeps_packets_in_order }
@@ -22,6 +24,8 @@ pub type Clumsiness = steps.Clumsiness
 pub type Limit = steps.Limit
 pub type BadRandomNumber = steps.BadRandomNumber
 pub type Survivors = survivors.Survivors
+pub type Sign = signs.Sign
+pub type FairDeck = fair_decks.FairDeck
 
 pub data Shuffled<T> { items: List<T>, record: Record }
 
@@ -114,6 +118,25 @@ pub fn recommended_riffles(size: Size, max_distance: F64) -> Size fails BadDista
   if not (0.0 <= max_distance <= 1.0) { fail :out_of_range }
   if max_distance == 0.0 and size >= 2 { fail :unreachable }
   OrderCounts.new(size).fewest_riffles(max_distance)
+}
+
+// Why a fair deck or an audit was refused. No random number has been asked for.
+pub type Refusal = | no_items
+
+pub Refusal is Shown {
+  fn text(self) -> Text {
+    match self {
+      :no_items => "the deck has to have at least one item"
+    }
+  }
+}
+
+// Returns what the five signs look like when every order of `size` items is equally likely. Each
+// chance and average is the nearest F64 to the exact value. Its time grows with about the cube of
+// the size.
+pub fn fair_deck(size: Size) -> FairDeck fails Refusal {
+  if size == 0 { fail :no_items }
+  FairDeck.new(size)
 }
 
 // Whether there's one move for each step, which its kind and its clumsiness allow.

@@ -15,6 +15,7 @@ test "large decks and tiny distances are right to the last digit" {
   expect riffle_distance(53, 8) == 0.1756503681306544
   expect riffle_distance(312, 12) == 0.15450509493423056
   expect riffle_distance(1000, 15) == 0.11084964721246887
+  expect riffle_distance(1200, 15) == 0.145392558328493
 }
 
 // Finds the distance from its definition, by performing the riffles with every sequence of coin
