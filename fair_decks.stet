@@ -35,6 +35,20 @@ pub fn FairDeck.chances(self, sign: Sign) -> List<F64> {
 
 pub fn FairDeck.average(self, sign: Sign) -> F64 { average_of(@counts(sign)) }
 
+// Returns the largest difference, over all values, between the share of the tally that's at or
+// below that value and this deck's chance of that.
+internal fn FairDeck.gap(self, sign: Sign, tally: [Size]) -> F64 {
+  // Both shares are multiplied by `trials * @total`, which makes them whole numbers.
+  trials = tally.sum()
+  var difference = Integer.from_int(0), widest = Integer.from_int(0)
+  for value, count in @counts(sign) {
+    difference = difference.add(@total.mul_int(tally[value])).sub(count.mul_int(trials))
+    if difference.abs().compare(widest) > 0 { widest = difference.abs() }
+  }
+
+  rounded(widest, @total.mul_int(trials))
+}
+
 fn FairDeck.counts(self, sign: Sign) -> [Integer] {
   match sign {
     // Turning a deck over swaps these two signs, so each value is as common in both.

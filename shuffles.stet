@@ -4,6 +4,7 @@ pub module
 
 must only panic explicitly
 
+import ./audits { Tallies }
 import ./distances { OrderCounts }
 import ./fair_decks
 import ./moves
@@ -26,6 +27,8 @@ pub type BadRandomNumber = steps.BadRandomNumber
 pub type Survivors = survivors.Survivors
 pub type Sign = signs.Sign
 pub type FairDeck = fair_decks.FairDeck
+pub type Audit = audits.Audit
+pub type Finding = audits.Finding
 
 pub data Shuffled<T> { items: List<T>, record: Record }
 
@@ -121,12 +124,13 @@ pub fn recommended_riffles(size: Size, max_distance: F64) -> Size fails BadDista
 }
 
 // Why a fair deck or an audit was refused. No random number has been asked for.
-pub type Refusal = | no_items
+pub type Refusal = no_items | no_trials
 
 pub Refusal is Shown {
   fn text(self) -> Text {
     match self {
       :no_items => "the deck has to have at least one item"
+      :no_trials => "an audit needs at least one trial"
     }
   }
 }
@@ -137,6 +141,21 @@ pub Refusal is Shown {
 pub fn fair_deck(size: Size) -> FairDeck fails Refusal {
   if size == 0 { fail :no_items }
   FairDeck.new(size)
+}
+
+// Shuffles a deck of `size` items `trials` times, each from its original order, and compares five
+// signs of leftover order with a fair deck's. It asks `below` for the numbers that so many calls of
+// `plan` would.
+//
+// An audit can catch a routine that doesn't mix, but five signs can't show that a routine is fair.
+pub fn audit<E>(routine: [Step], size: Size, trials: Size, below: fn(Limit) -> Int fails E) -> Audit
+    fails E | BadRandomNumber | Refusal {
+  if size == 0 { fail Refusal.no_items }
+  if trials == 0 { fail Refusal.no_trials }
+
+  var tallies = Tallies.new(size)
+  for _ in 0..trials { tallies.add(plan(routine, size, below).order) }
+  tallies.compared_with(FairDeck.new(size))
 }
 
 // Whether there's one move for each step, which its kind and its clumsiness allow.

@@ -1,5 +1,8 @@
 // The five signs of leftover order that an audit looks at.
 
+import ./orders
+import ./survivors
+
 // Each has a value from 0 to the number of items. The first three are counted as in Survivors.
 pub table Sign      | title: Str {
   neighbors         | "Neighbors"
@@ -8,4 +11,19 @@ pub table Sign      | title: Str {
   // Where the item that began on top ends. The top place is 0.
   top_item_place    | "Top item's place"
   bottom_item_place | "Bottom item's place"
+}
+
+// Returns each sign's value for a deck in this order, as the signs are listed.
+pub fn values_in(order: [Size]) -> [Size; 5] {
+  proved require order.size >= 1 and orders.is_order(order)
+
+  counts = survivors.count_in(order)
+  places = orders.inverse(order)
+  [
+    counts.neighbors,
+    counts.swapped_neighbors,
+    counts.rising_sequences,
+    places[0],
+    places[order.size - 1],
+  ]
 }

@@ -1,6 +1,6 @@
 // A plain model of the five signs and a fair deck, which shares no code with the package.
 
-import shuffles { Sign }
+import shuffles { Finding, Sign }
 
 // `deck[place]` is the place that the item had at first.
 pub fn value_of(sign: Sign, deck: [Size]) -> Size {
@@ -52,4 +52,29 @@ pub fn every_order(size: Size) -> List<List<Size>> {
   }
 
   orders
+}
+
+// Returns the gap between these decks and `fair`, which has every order once.
+pub fn gap_of(sign: Sign, size: Size, decks: [List<Size>], fair: [List<Size>]) -> F64 {
+  seen = tally_of(sign, size, decks)
+  expected = tally_of(sign, size, fair)
+  var widest = 0
+  for value in 0..=size {
+    difference = seen[..value + 1].sum() * fair.size - expected[..value + 1].sum() * decks.size
+    widest = max(widest, difference.abs())
+  }
+
+  F64(widest) / F64(decks.size * fair.size)
+}
+
+// Returns what an audit of these decks should find.
+pub fn findings_of(size: Size, decks: [List<Size>]) -> List<Finding> {
+  fair = every_order(size)
+  Sign.all.map(sign => Finding {
+    sign,
+    tally: tally_of(sign, size, decks),
+    average: average_of(sign, decks),
+    fair_average: average_of(sign, fair),
+    gap: gap_of(sign, size, decks, fair),
+  })
 }

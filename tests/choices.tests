@@ -3,14 +3,7 @@
 
 import random
 import shuffles { ClumpSize, Clumsiness, Move, Packet, Step }
-
-// Random numbers that remember what they were asked for.
-type Dice { rng: random.Rng, limits: List<Int> = [] }
-
-fn Dice.below(edit self, limit: shuffles.Limit) -> Int {
-  @limits.push(limit)
-  @rng.below(limit)
-}
+import ./sources { Dice }
 
 // A plain model of the hands, which decides about one item at a time.
 fn chosen_by_hand(step: Step, size: Size, edit dice: Dice) -> Move {

@@ -1,0 +1,70 @@
+// Tallies the signs of many shuffled decks, and compares them with a fair deck's.
+
+import big { Integer }
+import ./fair_decks { FairDeck }
+import ./signs { Sign }
+
+// What an audit found for one sign. Each F64 is the nearest to the exact value.
+pub data Finding {
+  sign: Sign,
+  // How many trials gave each value, from 0 to the number of items.
+  tally: List<Size>,
+  average: F64,
+  fair_average: F64,
+  // Over all values, the largest difference between the share of trials at or below that value and
+  // a fair deck's chance of that.
+  gap: F64,
+}
+
+pub type Audit {
+  pub readonly size: Size,
+  pub readonly trials: Size,
+  // There's one for each sign, in the order of `Sign.all`.
+  pub readonly findings: List<Finding>,
+}
+
+pub Audit is Equal
+
+pub fn Audit.finding(self, sign: Sign) -> read Finding { @findings[Int(sign)] }
+
+// Returns the finding with the largest gap. A tie goes to the earlier sign.
+pub fn Audit.worst(self) -> read Finding {
+  @findings.max_by(finding => finding.gap) else panic("there are five signs")
+}
+
+// Returns how large a gap may be put down to luck.
+pub fn Audit.margin(self) -> F64 { margin_for(@trials) }
+
+// Whether the worst gap is above the margin. A routine that isn't caught may still be unfair, since
+// it may leave order of a kind that the five signs don't show.
+pub fn Audit.is_caught(self) -> Bool { @worst().gap > @margin() }
+
+pub fn margin_for(trials: Size) -> F64 { 2.0 / F64(trials).sqrt() }
+
+// An audit that's under way. It keeps no decks, so it doesn't grow with its trials.
+pub type Tallies { size: Size, trials: Size, by_sign: List<List<Size>> }
+
+pub fn Tallies.new(size: Size) -> Tallies {
+  Tallies { size, trials: 0, by_sign: Sign.all.map(_ => List<Size>.filled(size + 1, 0)) }
+}
+
+// Counts one more trial, which left the deck in this order.
+pub fn Tallies.add(edit self, order: [Size]) {
+  for at, value in signs.values_in(order) { @by_sign[at][value] += 1 }
+  @trials += 1
+}
+
+pub fn Tallies.compared_with(self, fair: FairDeck) -> Audit {
+  findings = Sign.all.map(sign => finding_for(sign, @by_sign[Int(sign)], fair))
+  Audit { size: @size, trials: @trials, findings }
+}
+
+fn finding_for(sign: Sign, tally: [Size], fair: FairDeck) -> Finding {
+  Finding {
+    sign,
+    tally,
+    average: fair_decks.average_of(tally.map(count => Integer.from_int(count))),
+    fair_average: fair.average(sign),
+    gap: fair.gap(sign, tally),
+  }
+}

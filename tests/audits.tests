@@ -1,0 +1,129 @@
+import random
+import shuffles { Audit, BadRandomNumber, Sign, Step, audit }
+import ./by_counting
+import ./sources { Dice, OutOfTosses, Tosses, no_number }
+
+const every_three_tosses = "000001010011100101110111"
+
+fn gaps(found: Audit) -> List<F64> { found.findings.map(finding => finding.gap) }
+
+fn averages(found: Audit) -> List<F64> { found.findings.map(finding => finding.average) }
+
+test "every riffle of three items is tallied once" {
+  var tosses = Tosses { digits: every_three_tosses }
+  found = audit([:riffle(0)], 3, 8, _ => tosses.next())
+  expect tosses.asked == 24
+  expect found.size == 3 and found.trials == 8
+  expect found.finding(:neighbors).tally == [2, 2, 4, 0]
+  expect found.finding(:swapped_neighbors).tally == [6, 2, 0, 0]
+  expect found.finding(:rising_sequences).tally == [0, 4, 4, 0]
+  expect found.finding(:top_item_place).tally == [5, 2, 1, 0]
+  expect found.finding(:bottom_item_place).tally == [1, 2, 5, 0]
+  expect averages(found) == [1.25, 0.25, 1.5, 0.5, 1.5]
+  expect gaps(found) == [1.0 / 3.0, 0.25, 1.0 / 3.0, 7.0 / 24.0, 7.0 / 24.0]
+  expect found.worst().sign == :neighbors
+  expect not found.is_caught()
+}
+
+test "the same gaps are caught in more trials" {
+  var tosses = Tosses { digits: every_three_tosses.repeat(5) }
+  found = audit([:riffle(0)], 3, 40, _ => tosses.next())
+  expect gaps(found) == [1.0 / 3.0, 0.25, 1.0 / 3.0, 7.0 / 24.0, 7.0 / 24.0]
+  expect found.is_caught()
+}
+
+test "a neat deal is caught without any random numbers" {
+  found = audit([:pile_deal(7, 0)], 52, 100, no_number)
+  expect averages(found) == [0.0, 0.0, 8.0, 7.0, 16.0]
+  expect gaps(found).map(gap => gap.to_fixed(3)).join(" ") == "0.625 0.625 1.000 0.846 0.673"
+  expect found.worst().sign == :rising_sequences
+  expect found.margin() == 0.2
+  expect found.is_caught()
+}
+
+test "a gap that ties with the margin isn't caught" {
+  trials = each(1, 16, 17)
+  found = audit([], 2, trials, no_number)
+  expect gaps(found) == List.filled(5, 0.5)
+  expect found.is_caught() == (trials == 17)
+}
+
+test "one item has no gaps" (routine: List<Step>, seed: Int) {
+  var rng = random.new(seed)
+  found = audit(routine, 1, 20, n => rng.below(n))
+  expect gaps(found) == List.filled(5, 0.0)
+  expect not found.is_caught()
+}
+
+// Both gaps are just below 1, and the one for rising sequences is nearer.
+test "gaps that round to the same number are a tie" {
+  found = audit([], 52, 1, no_number)
+  expect found.finding(:neighbors).gap == 1.0 and found.finding(:rising_sequences).gap == 1.0
+  expect found.worst().sign == :neighbors
+}
+
+test "seven ideal riffles are caught, by about their distance from uniform" {
+  set_time_limit(120s)
+  var rng = random.new(7)
+  found = audit(List<Step>.filled(7, :riffle(0)), 52, 10_000, n => rng.below(n))
+  expect found.is_caught()
+  expect found.worst().sign == :rising_sequences
+  expect (found.worst().gap - 0.334).abs() <= 0.02
+}
+
+test "shuffles that give every order once have no gaps" {
+  // The overhand shuffle keeps the deck (00) or reverses it (99), and two cuts give each rotation.
+  var tosses = Tosses { digits: "0000" + "0001" + "0011" + "9900" + "9901" + "9911" }
+  found = audit([:overhand(5), :cut(100), :cut(100)], 3, 6, _ => tosses.next())
+  expect gaps(found) == List.filled(5, 0.0)
+}
+
+type SmallDeck = Int where 1 <= it <= 5
+type DeckSize = Int where 1 <= it <= 60
+type Trials = Int where 1 <= it <= 30
+
+test "an audit tallies the shuffles that the same numbers give" (
+  routine: List<Step>,
+  size: DeckSize,
+  trials: Trials,
+  seed: Int,
+) {
+  var dice = Dice { rng: random.new(seed) }, same_dice = Dice { rng: random.new(seed) }
+  found = audit(routine, size, trials, n => dice.below(n))
+  items = List<Size>.filled_by(size, place => place)
+  decks =
+    List.filled_by(trials, _ => shuffles.perform(routine, items, n => same_dice.below(n)).items)
+
+  expect dice.limits == same_dice.limits
+  for sign in Sign.all {
+    expect found.finding(sign).tally == by_counting.tally_of(sign, size, decks)
+    expect found.finding(sign).average == by_counting.average_of(sign, decks)
+  }
+}
+
+test "an audit finds what counting every order does" (
+  routine: List<Step>,
+  size: SmallDeck,
+  trials: Trials,
+  seed: Int,
+) {
+  var rng = random.new(seed), same_rng = random.new(seed)
+  found = audit(routine, size, trials, n => rng.below(n))
+  decks = List.filled_by(trials, _ => shuffles.plan(routine, size, n => same_rng.below(n)).order)
+  expected = by_counting.findings_of(size, decks)
+
+  expect found.findings == expected
+  expect found.worst() == expected.first_where(a => expected.all(b => a.gap >= b.gap))
+}
+
+test "an audit of no items or no trials is refused before any number is asked for" {
+  expect audit([:riffle(0)], 0, each(0, 8), no_number) fails :no_items
+  expect audit([:riffle(0)], each(1, 52, 1 << 56), 0, no_number) fails :no_trials
+}
+
+test "a bad or failed random number fails an audit as it fails a shuffle" {
+  var bad = Tosses { digits: "000120111" }, short = Tosses { digits: "0001" }
+  expect audit([:riffle(0)], 3, 3, _ => bad.next()) fails BadRandomNumber { number: 2, limit: 2 }
+  expect bad.asked == 5
+  expect audit([:riffle(0)], 3, 3, _ => short.next()) fails OutOfTosses {}
+}
