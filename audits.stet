@@ -1,6 +1,7 @@
 // Tallies the signs of many shuffled decks, and compares them with a fair deck's.
 
 import big { Integer }
+import unicode
 import ./fair_decks { FairDeck }
 import ./signs { Sign }
 
@@ -38,6 +39,29 @@ pub fn Audit.margin(self) -> F64 { margin_for(@trials) }
 // Whether the worst gap is above the margin. A routine that isn't caught may still be unfair, since
 // it may leave order of a kind that the five signs don't show.
 pub fn Audit.is_caught(self) -> Bool { @worst().gap > @margin() }
+
+// The verdict never says "fair", because an audit can't show that.
+pub Audit is Shown {
+  fn text(self) -> Text {
+    var rows: List<List<Text>> = [["Sign", "Average", "Fair deck", "Gap"]]
+    for finding in @findings {
+      rows.push([
+        finding.sign.title,
+        finding.average.to_fixed(3),
+        finding.fair_average.to_fixed(3),
+        finding.gap.to_fixed(3),
+      ])
+    }
+
+    verdict = if @is_caught() { "caught" } else { "not caught by these five signs" }
+    """
+      {unicode.format_table(rows, [:left, :right, :right, :right]).trim_end()}
+      Worst sign: {@worst().sign.title}
+      Margin for luck: {@margin().to_fixed(3)} in {@trials.with_noun("trial", "trials")}
+      Verdict: {verdict}
+      """
+  }
+}
 
 pub fn margin_for(trials: Size) -> F64 { 2.0 / F64(trials).sqrt() }
 

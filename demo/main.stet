@@ -1,4 +1,4 @@
-// Shuffles a suit and undoes that, compares some routines on a full deck, and shows how many ideal
+// Shuffles a suit and undoes that, audits some routines on a full deck, and shows how many ideal
 // riffles the deck needs.
 
 import random
@@ -17,7 +17,7 @@ fn shuffle_a_suit(edit rng: random.Rng) {
   Console.print("Undone    {shuffled.record.undo(shuffled.items).join(" ")}")
 }
 
-fn compare_routines(edit rng: random.Rng) {
+fn audit_routines(edit rng: random.Rng) {
   riffle = Step.riffle(25)
   routines: List<(Str, List<Step>)> = [
     ("3 cuts", List.filled(3, Step.cut(50))),
@@ -26,26 +26,15 @@ fn compare_routines(edit rng: random.Rng) {
     ("3 clumsy riffles", List.filled(3, Step.riffle(60))),
     ("a casino's routine", [riffle, riffle, :overhand(90), riffle, :cut(30)]),
     ("7 ideal riffles", List.filled(7, Step.riffle(0))),
+    ("12 ideal riffles", List.filled(12, Step.riffle(0))),
   ]
 
-  Console.print("\nWhat's left of {deck_size} cards, averaged over {trials} tries")
-  print_row("", ["neighbors", "runs", "rising sequences"])
   for (name, routine) in routines {
-    var neighbors = 0, runs = 0, rising_sequences = 0
-    for _ in 0..trials {
-      survivors = shuffles.plan(routine, deck_size, n => rng.below(n)).survivors()
-      neighbors += survivors.neighbors
-      runs += survivors.runs
-      rising_sequences += survivors.rising_sequences
-    }
-
-    totals = [neighbors, runs, rising_sequences]
-    print_row(name, totals.map(total => (F64(total) / F64(trials)).to_fixed(1)))
+    Console.print("\nAn audit of {name} on {deck_size} cards")
+    Console.print("{shuffles.audit(routine, deck_size, trials, n => rng.below(n))}")
   }
-}
 
-fn print_row(name: Str, cells: [Text]) {
-  Console.print(name.pad_end(20) + cells.map(cell => cell.pad_start(18)).join(""))
+  Console.print("\nFive signs can catch a routine, but they can't show that one is fair.")
 }
 
 fn chart_ideal_riffles() {
@@ -62,6 +51,6 @@ fn chart_ideal_riffles() {
 fn main() {
   var rng = random.new(7)  // A fixed seed gives the same shuffles on every run.
   shuffle_a_suit(edit rng)
-  compare_routines(edit rng)
+  audit_routines(edit rng)
   chart_ideal_riffles()
 }

@@ -78,6 +78,28 @@ test "shuffles that give every order once have no gaps" {
   expect gaps(found) == List.filled(5, 0.0)
 }
 
+test "an audit prints as a table, and then its verdict" {
+  expect "{audit([:pile_deal(7, 0)], 52, 100, no_number)}" == """
+    Sign                 Average  Fair deck    Gap
+    Neighbors              0.000      0.981  0.625
+    Swapped neighbors      0.000      0.981  0.625
+    Rising sequences       8.000     26.500  1.000
+    Top item's place       7.000     25.500  0.846
+    Bottom item's place   16.000     25.500  0.673
+    Worst sign: Rising sequences
+    Margin for luck: 0.200 in 100 trials
+    Verdict: caught
+    """
+}
+
+test "a routine that isn't caught isn't called fair" {
+  expect "{audit([], 2, 16, no_number)}".ends_with("""
+    Worst sign: Neighbors
+    Margin for luck: 0.500 in 16 trials
+    Verdict: not caught by these five signs
+    """)
+}
+
 type SmallDeck = Int where 1 <= it <= 5
 type DeckSize = Int where 1 <= it <= 60
 type Trials = Int where 1 <= it <= 30
