@@ -53,6 +53,7 @@ one that comes from a user with `shuffles.Clumsiness.of(n)`.
 | `recommended_riffles(size, max_distance)` | The fewest ideal riffles that come within that distance. It fails for one outside 0 to 1, and for 0 if there are two or more items. |
 | `fair_deck(size)` | A deck with every order equally likely. `chances(sign)` lists its chance of each value from 0 to `size`, and `average(sign)` is that sign's average. It fails for no items. |
 | `audit(routine, size, trials, below)` | How that many shuffles compare with a fair deck. It fails for no items or no trials. |
+| `repeats_needed(routine, size, trials, max_gap, max_repeats, below)` | `:enough(repeats, audit)` for the first number of repeats whose worst gap is at most `max_gap`, or else `:not_enough(max_repeats, audit)`. It also fails for a gap outside 0 to 1, or below the margin for luck. |
 
 A call that fails doesn't hand your items back. That only matters for a `unique` type, since other
 items are copied if you still use them. For unique ones, call `plan` and then `apply` in place of

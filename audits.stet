@@ -65,6 +65,23 @@ pub Audit is Shown {
 
 pub fn margin_for(trials: Size) -> F64 { 2.0 / F64(trials).sqrt() }
 
+// How a search for the repeats needed ended. Each case has a number of repeats, and the audit of
+// the decks after that many.
+pub type Repeats =
+  // This is the first number whose worst gap is within the allowed one.
+  | enough(Size, Audit)
+  // No number up to this one, the most to try, was within it.
+  | not_enough(Size, Audit)
+
+pub Repeats is Shown {
+  fn text(self) -> Text {
+    match self {
+      :enough(repeats, audit) => "Repeats needed: {repeats}\n{audit}"
+      :not_enough(repeats, audit) => "Repeats needed: more than {repeats}\n{audit}"
+    }
+  }
+}
+
 // An audit that's under way. It keeps no decks, so it doesn't grow with its trials.
 pub type Tallies { size: Size, trials: Size, by_sign: List<List<Size>> }
 
@@ -91,4 +108,11 @@ fn finding_for(sign: Sign, tally: [Size], fair: FairDeck) -> Finding {
     fair_average: fair.average(sign),
     gap: fair.gap(sign, tally),
   }
+}
+
+// Returns the audit of decks that are in these orders.
+pub fn audit_decks(decks: [List<Size>], fair: FairDeck) -> Audit {
+  var tallies = Tallies.new(fair.size)
+  for deck in decks { tallies.add(deck) }
+  tallies.compared_with(fair)
 }

@@ -29,6 +29,7 @@ pub type Sign = signs.Sign
 pub type FairDeck = fair_decks.FairDeck
 pub type Audit = audits.Audit
 pub type Finding = audits.Finding
+pub type Repeats = audits.Repeats
 
 pub data Shuffled<T> { items: List<T>, record: Record }
 
@@ -123,14 +124,23 @@ pub fn recommended_riffles(size: Size, max_distance: F64) -> Size fails BadDista
   OrderCounts.new(size).fewest_riffles(max_distance)
 }
 
-// Why a fair deck or an audit was refused. No random number has been asked for.
-pub type Refusal = no_items | no_trials
+// Why a fair deck, an audit or a search for repeats was refused. No random number has been asked
+// for.
+pub type Refusal =
+  | no_items
+  | no_trials
+  // The allowed gap is negative, above 1 or not a number.
+  | gap_out_of_range
+  // Luck alone could decide whether so few trials meet the allowed gap.
+  | gap_below_margin
 
 pub Refusal is Shown {
   fn text(self) -> Text {
     match self {
       :no_items => "the deck has to have at least one item"
       :no_trials => "an audit needs at least one trial"
+      :gap_out_of_range => "an allowed gap has to be from 0 to 1"
+      :gap_below_margin => "a gap below the margin for luck, 2 / sqrt(trials), needs more trials"
     }
   }
 }
@@ -156,6 +166,41 @@ pub fn audit<E>(routine: [Step], size: Size, trials: Size, below: fn(Limit) -> I
   var tallies = Tallies.new(size)
   for _ in 0..trials { tallies.add(plan(routine, size, below).order) }
   tallies.compared_with(FairDeck.new(size))
+}
+
+// Finds how often to repeat a routine: the first number from 0 to `max_repeats` whose audit has a
+// worst gap of at most `max_gap`. Each trial keeps its own deck. They all do the routine once, in
+// turn, and then all do it again, until the answer is found.
+pub fn repeats_needed<E>(
+  routine: [Step],
+  size: Size,
+  trials: Size,
+  max_gap: F64,
+  max_repeats: Size,
+  below: fn(Limit) -> Int fails E,
+) -> Repeats fails E | BadRandomNumber | Refusal {
+  if size == 0 { fail Refusal.no_items }
+  if trials == 0 { fail Refusal.no_trials }
+  if not (0.0 <= max_gap <= 1.0) { fail Refusal.gap_out_of_range }
+  if max_gap < audits.margin_for(trials) { fail Refusal.gap_below_margin }
+
+  fair = FairDeck.new(size)
+  var decks = List.filled(trials, Record.new(size).order), repeats = 0
+  loop {
+    decreases max_repeats - repeats
+
+    latest = audits.audit_decks(decks, fair)
+    if latest.worst().gap <= max_gap { return :enough(repeats, latest) }
+    if repeats == max_repeats { return :not_enough(repeats, latest) }
+    shuffle_each(edit decks, routine, below)
+    repeats += 1
+  }
+}
+
+// Only the order of each deck is kept, since records would grow with every repeat.
+fn shuffle_each<E>(edit decks: [List<Size>], routine: [Step], below: fn(Limit) -> Int fails E)
+    fails E | BadRandomNumber {
+  for edit deck in decks { deck = perform(routine, deck, below).items }
 }
 
 // Whether there's one move for each step, which its kind and its clumsiness allow.

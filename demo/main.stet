@@ -1,5 +1,5 @@
-// Shuffles a suit and undoes that, audits some routines on a full deck, and shows how many ideal
-// riffles the deck needs.
+// Shuffles a suit and undoes that, audits some routines on a full deck, finds how often to repeat
+// one, and shows how many ideal riffles the deck needs.
 
 import random
 import shuffles { Step }
@@ -37,6 +37,13 @@ fn audit_routines(edit rng: random.Rng) {
   Console.print("\nFive signs can catch a routine, but they can't show that one is fair.")
 }
 
+fn repeat_a_routine(edit rng: random.Rng) {
+  routine: List<Step> = [:riffle(25), :cut(30)]
+  Console.print("\nRepeating a clumsy riffle and a cut until no gap is above 0.1")
+  repeats = shuffles.repeats_needed(routine, deck_size, trials, 0.1, 30, n => rng.below(n))
+  Console.print("{repeats}")
+}
+
 fn chart_ideal_riffles() {
   Console.print("\nDistance from uniform, by the number of ideal riffles")
   for riffles in 1..=12 {
@@ -52,5 +59,6 @@ fn main() {
   var rng = random.new(7)  // A fixed seed gives the same shuffles on every run.
   shuffle_a_suit(edit rng)
   audit_routines(edit rng)
+  repeat_a_routine(edit rng)
   chart_ideal_riffles()
 }
