@@ -3,6 +3,7 @@
 import big { Integer }
 import unicode
 import ./fair_decks { FairDeck }
+import ./orders
 import ./signs { Sign }
 
 // What an audit found for one sign. Each F64 is the nearest to the exact value.
@@ -23,6 +24,7 @@ pub type Audit {
   // There's one for each sign, in the order of `Sign.all`.
   pub readonly findings: List<Finding>,
 }
+  claim @findings.size == 5
 
 pub Audit is Equal
 
@@ -83,7 +85,10 @@ pub Repeats is Shown {
 }
 
 // An audit that's under way. It keeps no decks, so it doesn't grow with its trials.
-pub type Tallies { size: Size, trials: Size, by_sign: List<List<Size>> }
+pub type Tallies { pub readonly size: Size, pub readonly trials: Size, by_sign: List<List<Size>> }
+  // Every trial is counted exactly once for each sign.
+  claim @by_sign.size == 5
+  claim every tally in @by_sign { tally.size == @size + 1 and tally.sum() == @trials }
 
 pub fn Tallies.new(size: Size) -> Tallies {
   Tallies { size, trials: 0, by_sign: Sign.all.map(_ => List<Size>.filled(size + 1, 0)) }
@@ -91,27 +96,37 @@ pub fn Tallies.new(size: Size) -> Tallies {
 
 // Counts one more trial, which left the deck in this order.
 pub fn Tallies.add(edit self, order: [Size]) {
+  proved require order.size == @size and @size >= 1 and orders.is_order(order)
+  claim @size == old @size and @trials == old @trials + 1
+
   for at, value in signs.values_in(order) { @by_sign[at][value] += 1 }
   @trials += 1
 }
 
 pub fn Tallies.compared_with(self, fair: FairDeck) -> Audit {
-  findings = Sign.all.map(sign => finding_for(sign, @by_sign[Int(sign)], fair))
+  proved require fair.size == @size
+
+  findings = Sign.all.map(sign => finding_for(sign, @by_sign[Int(sign)], @trials, fair))
   Audit { size: @size, trials: @trials, findings }
 }
 
-fn finding_for(sign: Sign, tally: [Size], fair: FairDeck) -> Finding {
+fn finding_for(sign: Sign, tally: [Size], trials: Size, fair: FairDeck) -> Finding {
+  proved require tally.size == fair.size + 1 and tally.sum() == trials
+
   Finding {
     sign,
     tally,
     average: fair_decks.average_of(tally.map(count => Integer.from_int(count))),
     fair_average: fair.average(sign),
-    gap: fair.gap(sign, tally),
+    gap: fair.gap(sign, tally, trials),
   }
 }
 
 // Returns the audit of decks that are in these orders.
 pub fn audit_decks(decks: [List<Size>], fair: FairDeck) -> Audit {
+  proved require fair.size >= 1
+  proved require every deck in decks { deck.size == fair.size and orders.is_order(deck) }
+
   var tallies = Tallies.new(fair.size)
   for deck in decks { tallies.add(deck) }
   tallies.compared_with(fair)

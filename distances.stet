@@ -21,6 +21,8 @@ pub type OrderCounts {
 }
 
 pub fn OrderCounts.new(size: Size) -> OrderCounts {
+  claim result.by_sequences.size == max(size, 1)
+
   var counts: List<Integer> = [Integer.from_int(1)]
   for items in 2..=size {
     // Each row is made from the one for a deck of one item fewer, from its end so as to work in

@@ -13,9 +13,12 @@ pub type FairDeck {
   by_sequences: List<Integer>,
   by_place: List<Integer>,
 }
+  claim @by_neighbors.size == @size + 1 and @by_sequences.size == @size + 1
+  claim @by_place.size == @size + 1
 
 internal fn FairDeck.new(size: Size) -> FairDeck {
   proved require size >= 1
+  claim result.size == size
 
   orders = OrderCounts.new(size)
   zero = Integer.from_int(0)
@@ -37,9 +40,10 @@ pub fn FairDeck.average(self, sign: Sign) -> F64 { average_of(@counts(sign)) }
 
 // Returns the largest difference, over all values, between the share of the tally that's at or
 // below that value and this deck's chance of that.
-internal fn FairDeck.gap(self, sign: Sign, tally: [Size]) -> F64 {
+internal fn FairDeck.gap(self, sign: Sign, tally: [Size], trials: Size) -> F64 {
+  proved require tally.size == @size + 1 and tally.sum() == trials
+
   // Both shares are multiplied by `trials * @total`, which makes them whole numbers.
-  trials = tally.sum()
   var difference = Integer.from_int(0), widest = Integer.from_int(0)
   for value, count in @counts(sign) {
     difference = difference.add(@total.mul_int(tally[value])).sub(count.mul_int(trials))

@@ -8,6 +8,7 @@ import ./audits { Tallies }
 import ./distances { OrderCounts }
 import ./fair_decks
 import ./moves
+import ./orders
 import ./records
 import ./signs
 import ./steps
@@ -188,6 +189,7 @@ pub fn repeats_needed<E>(
   var decks = List.filled(trials, Record.new(size).order), repeats = 0
   loop {
     decreases max_repeats - repeats
+    invariant every deck in decks { deck.size == size and orders.is_order(deck) }
 
     latest = audits.audit_decks(decks, fair)
     if latest.worst().gap <= max_gap { return :enough(repeats, latest) }
@@ -200,7 +202,12 @@ pub fn repeats_needed<E>(
 // Only the order of each deck is kept, since records would grow with every repeat.
 fn shuffle_each<E>(edit decks: [List<Size>], routine: [Step], below: fn(Limit) -> Int fails E)
     fails E | BadRandomNumber {
-  for edit deck in decks { deck = perform(routine, deck, below).items }
+  claim decks.size == old decks.size
+  claim if succeeds {
+    every at, deck in decks { is_permutation(deck, (old decks)[at]) }
+  }
+
+  for edit deck in decks { deck = perform(routine, replace(edit deck, []), below).items }
 }
 
 // Whether there's one move for each step, which its kind and its clumsiness allow.

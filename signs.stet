@@ -16,6 +16,7 @@ pub table Sign      | title: Str {
 // Returns each sign's value for a deck in this order, as the signs are listed.
 pub fn values_in(order: [Size]) -> [Size; 5] {
   proved require order.size >= 1 and orders.is_order(order)
+  claim every value in result { value <= order.size }
 
   counts = survivors.count_in(order)
   places = orders.inverse(order)
