@@ -91,6 +91,11 @@ pub type Tallies { pub readonly size: Size, pub readonly trials: Size, by_sign: 
   claim every tally in @by_sign { tally.size == @size + 1 and tally.sum() == @trials }
 
 pub fn Tallies.new(size: Size) -> Tallies {
+  claim result.size == size and result.trials == 0
+  claim every sign: Sign {
+    every value in 0..size + 1 { result.count(sign, value) == 0 }
+  }
+
   Tallies { size, trials: 0, by_sign: Sign.all.map(_ => List<Size>.filled(size + 1, 0)) }
 }
 
@@ -98,6 +103,11 @@ pub fn Tallies.new(size: Size) -> Tallies {
 pub fn Tallies.add(edit self, order: [Size]) {
   proved require order.size == @size and @size >= 1 and orders.is_order(order)
   claim @size == old @size and @trials == old @trials + 1
+  claim every sign: Sign {
+    every value in 0..@size + 1 {
+      @count(sign, value) == (old self).count(sign, value) + Int(sign.value_for(order) == value)
+    }
+  }
 
   for at, value in signs.values_in(order) { @by_sign[at][value] += 1 }
   @trials += 1
@@ -105,6 +115,10 @@ pub fn Tallies.add(edit self, order: [Size]) {
 
 pub fn Tallies.compared_with(self, fair: FairDeck) -> Audit {
   proved require fair.size == @size
+  claim result.size == @size and result.trials == @trials
+  claim every sign: Sign {
+    result.finding(sign).sign == sign and result.finding(sign).tally == @by_sign[Int(sign)]
+  }
 
   findings = Sign.all.map(sign => finding_for(sign, @by_sign[Int(sign)], @trials, fair))
   Audit { size: @size, trials: @trials, findings }
@@ -126,8 +140,40 @@ fn finding_for(sign: Sign, tally: [Size], trials: Size, fair: FairDeck) -> Findi
 pub fn audit_decks(decks: [List<Size>], fair: FairDeck) -> Audit {
   proved require fair.size >= 1
   proved require every deck in decks { deck.size == fair.size and orders.is_order(deck) }
+  claim result.size == fair.size and result.counts(decks)
 
   var tallies = Tallies.new(fair.size)
-  for deck in decks { tallies.add(deck) }
+  for at, deck in decks {
+    invariant tallies.size == fair.size and tallies.counts(decks[..at])
+
+    tallies.add(deck)
+  }
+
   tallies.compared_with(fair)
+}
+
+// Whether each sign's tally counts these decks, each exactly once and under its true value.
+pub spec fn Audit.counts(self, decks: [List<Size>]) -> Bool {
+  @trials == decks.size and every sign: Sign {
+    finding = @finding(sign)
+    finding.sign == sign
+      and finding.tally.size == @size + 1
+      and every value, count in finding.tally {
+        count == decks.count(deck => sign.value_for(deck) == value)
+      }
+  }
+}
+
+pub spec fn Tallies.counts(self, decks: [List<Size>]) -> Bool {
+  @trials == decks.size and every sign: Sign {
+    every value in 0..@size + 1 {
+      @count(sign, value) == decks.count(deck => sign.value_for(deck) == value)
+    }
+  }
+}
+
+pub spec fn Tallies.count(self, sign: Sign, value: Int) -> Int {
+  require 0 <= value <= @size
+
+  @by_sign[Int(sign)][value]
 }

@@ -59,3 +59,10 @@ pub fn perform_in_range(routine: [Step], items: List<Text>, take numbers: List<I
 
   _ = shuffles.perform(routine, items, limit => (numbers.pop() else 0).floor_mod(limit))
 }
+
+// While its random numbers are in range, an audit only fails if it has no items or no trials.
+pub fn audit_in_range(routine: [Step], size: Size, trials: Size, take numbers: List<Int>) {
+  claim succeeds == (size > 0 and trials > 0)
+
+  _ = shuffles.audit(routine, size, trials, limit => (numbers.pop() else 0).floor_mod(limit))
+}

@@ -161,11 +161,22 @@ pub fn fair_deck(size: Size) -> FairDeck fails Refusal {
 // An audit can catch a routine that doesn't mix, but five signs can't show that a routine is fair.
 pub fn audit<E>(routine: [Step], size: Size, trials: Size, below: fn(Limit) -> Int fails E) -> Audit
     fails E | BadRandomNumber | Refusal {
+  claim if size == 0 or trials == 0 { fails Refusal and plan never called }
+  claim before plan(planned, items, _) { planned == routine and items == size }
+  claim if succeeds {
+    result.size == size and result.trials == trials and result.counts(planned_orders())
+  }
+
   if size == 0 { fail Refusal.no_items }
   if trials == 0 { fail Refusal.no_trials }
 
   var tallies = Tallies.new(size)
-  for _ in 0..trials { tallies.add(plan(routine, size, below).order) }
+  for trial in 0..trials {
+    invariant tallies.size == size and tallies.trials == trial and tallies.counts(planned_orders())
+
+    tallies.add(plan(routine, size, below).order)
+  }
+
   tallies.compared_with(FairDeck.new(size))
 }
 
@@ -209,6 +220,9 @@ fn shuffle_each<E>(edit decks: [List<Size>], routine: [Step], below: fn(Limit) -
 
   for edit deck in decks { deck = perform(routine, replace(edit deck, []), below).items }
 }
+
+// The order that each call of `plan` has given so far.
+spec fn planned_orders() -> [List<Size>] { plan.calls.map(call => call.result?.order else []) }
 
 // Whether there's one move for each step, which its kind and its clumsiness allow.
 spec fn follows(routine: [Step], record: Record) -> Bool {

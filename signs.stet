@@ -17,6 +17,7 @@ pub table Sign      | title: Str {
 pub fn values_in(order: [Size]) -> [Size; 5] {
   proved require order.size >= 1 and orders.is_order(order)
   claim every value in result { value <= order.size }
+  claim every sign: Sign { result[Int(sign)] == sign.value_for(order) }
 
   counts = survivors.count_in(order)
   places = orders.inverse(order)
@@ -27,4 +28,17 @@ pub fn values_in(order: [Size]) -> [Size; 5] {
     places[0],
     places[order.size - 1],
   ]
+}
+
+// What each sign means for a deck in this order. Only claims use this.
+pub spec fn Sign.value_for(self, order: [Size]) -> Int {
+  below_top = range_list(1, order.size)
+  match self {
+    :neighbors => below_top.count(at => survivors.follows_neighbor(order, at))
+    :swapped_neighbors => below_top.count(at => order[at - 1] == order[at] + 1)
+    :rising_sequences =>
+      range_list(0, order.size).count(item => survivors.starts_sequence(order, item))
+    :top_item_place => order.find_where(item => item == 0) else -1
+    :bottom_item_place => order.find_where(item => item == order.size - 1) else -1
+  }
 }
