@@ -32,6 +32,8 @@ pub fn Audit.finding(self, sign: Sign) -> read Finding { @findings[Int(sign)] }
 
 // Returns the finding with the largest gap. A tie goes to the earlier sign.
 pub fn Audit.worst(self) -> read Finding {
+  claim every finding in @findings { not (finding.gap > result.gap) }
+
   @findings.max_by(finding => finding.gap) else panic("there are five signs")
 }
 
@@ -139,7 +141,7 @@ fn finding_for(sign: Sign, tally: [Size], trials: Size, fair: FairDeck) -> Findi
 // Returns the audit of decks that are in these orders.
 pub fn audit_decks(decks: [List<Size>], fair: FairDeck) -> Audit {
   proved require fair.size >= 1
-  proved require every deck in decks { deck.size == fair.size and orders.is_order(deck) }
+  proved require are_decks(decks, fair.size)
   claim result.size == fair.size and result.counts(decks)
 
   var tallies = Tallies.new(fair.size)
@@ -150,6 +152,10 @@ pub fn audit_decks(decks: [List<Size>], fair: FairDeck) -> Audit {
   }
 
   tallies.compared_with(fair)
+}
+
+pub spec fn are_decks(decks: [List<Size>], size: Int) -> Bool {
+  every deck in decks { deck.size == size and orders.is_order(deck) }
 }
 
 // Whether each sign's tally counts these decks, each exactly once and under its true value.

@@ -66,3 +66,19 @@ pub fn audit_in_range(routine: [Step], size: Size, trials: Size, take numbers: L
 
   _ = shuffles.audit(routine, size, trials, limit => (numbers.pop() else 0).floor_mod(limit))
 }
+
+// Nor does a search for repeats fail, unless it has to be refused.
+pub fn search_in_range(
+  routine: [Step],
+  size: Size,
+  trials: Size,
+  max_gap: F64,
+  max_repeats: Size,
+  take numbers: List<Int>,
+) {
+  claim succeeds == shuffles.can_search(size, trials, max_gap)
+
+  _ = shuffles.repeats_needed(routine, size, trials, max_gap, max_repeats, limit => {
+    (numbers.pop() else 0).floor_mod(limit)
+  })
+}
