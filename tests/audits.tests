@@ -71,6 +71,26 @@ test "seven ideal riffles are caught, by about their distance from uniform" {
   expect (found.worst().gap - 0.334).abs() <= 0.02
 }
 
+// These were worked out separately from the same tallies, in Python's fractions.
+test "a full deck's gaps and averages are right to the last digit" {
+  var rng = random.new(7), same_rng = random.new(7)
+  one_deck = audit(List<Step>.filled(8, :riffle(10)), 52, 101, n => rng.below(n))
+  expect gaps(one_deck) == [
+    0.17693424382915665, 0.10865166153405449, 0.357334421229231, 0.13061690784463062,
+    0.05978674790555979,
+  ]
+
+  eight_decks = audit(List<Step>.filled(12, :riffle(10)), 416, 101, n => same_rng.below(n))
+  expect gaps(eight_decks) == [
+    0.08317786138797022, 0.055435999998168395, 0.4274221883806194, 0.11976389946686976,
+    0.08244478293983244,
+  ]
+  expect averages(eight_decks) == [
+    1.1287128712871286, 0.9108910891089109, 202.54455445544554, 226.03960396039605,
+    220.65346534653466,
+  ]
+}
+
 test "shuffles that give every order once have no gaps" {
   // The overhand shuffle keeps the deck (00) or reverses it (99), and two cuts give each rotation.
   var tosses = Tosses { digits: "0000" + "0001" + "0011" + "9900" + "9901" + "9911" }
