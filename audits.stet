@@ -1,6 +1,8 @@
 // Tallies the signs of many shuffled decks, and compares them with a fair deck's.
 
 import big { Integer }
+import bytes { Bytes }
+import json { Json }
 import unicode
 import ./fair_decks { FairDeck }
 import ./orders
@@ -17,6 +19,17 @@ pub data Finding {
   // a fair deck's chance of that.
   gap: F64,
 }
+
+// Other packages can't print a record that holds a list unless it says how.
+pub Finding is Shown {
+  fn text(self) -> Text {
+    averages = "average {@average.to_fixed(3)}, fair deck {@fair_average.to_fixed(3)}"
+    "{@sign.title}: {averages}, gap {@gap.to_fixed(3)}"
+  }
+}
+
+// A type that's Shown can only be saved in the formats that it names.
+pub Finding is Json, Bytes
 
 pub type Audit {
   pub readonly size: Size,
