@@ -2,7 +2,7 @@
 
 A Stet package that models the riffles, cuts, overhand shuffles and pile deals of real hands, on
 any items. It records each shuffle so that you can undo it, counts how much of the original order
-is left, and calculates how many ideal riffles a deck needs.
+is left, audits any routine against a fair deck, and calculates how many ideal riffles a deck needs.
 
 Add it to your program with `stet add PATH/TO/THIS/FOLDER cards/shuffles`, and then:
 
@@ -27,7 +27,7 @@ fn main() {
 
 The first item is the top one. You supply the random numbers: the function is given `n`, and
 returns a number from 0 to `n - 1`. It can use a seeded generator as here, or dice, or a list, and
-if it fails then `perform` passes that failure on. demo/main.stet compares several routines.
+if it fails then `perform` passes that failure on. demo/main.stet audits several routines.
 
 ## Steps
 A routine is a list of steps. Each has its own clumsiness, a whole percentage from 0 to 100. Check
@@ -59,14 +59,66 @@ A call that fails doesn't hand your items back. That only matters for a `unique`
 items are copied if you still use them. For unique ones, call `plan` and then `apply` in place of
 `perform`, and check their number against `record.order.size` before an `apply` or an `undo`.
 
-Steps, moves and counts can be fields of your own `Json` or `Bytes` types. To keep a record, save
-its `moves`, and later `add` each of them to a `Record.new` of the same size.
+Steps, moves, counts and an audit's findings can be fields of your own `Json` or `Bytes` types. To
+keep a record, save its `moves`, and later `add` each of them to a `Record.new` of the same size.
 
 A routine of five steps on a million items takes about 0.2 seconds. Distances are worked out in
 exact integers and rounded once, so their time grows with about the cube of the size: under a
 millisecond for 52 items, 0.2 seconds for 1,000, 5 seconds for 3,000 and minutes for 10,000. No size
 is refused, so limit one that comes from a user. A recommendation takes a little longer, and far
 longer for an extreme distance: 1e-300 takes a minute for 416 items.
+
+## Audits
+An audit shuffles a deck many times, each from its original order, and compares five signs of
+leftover order with a fair deck's. **It can catch a routine that doesn't mix, but five signs can't
+show that a routine is fair.** One that isn't caught may leave order of some other kind.
+
+```stet
+import random
+import cards/shuffles { Step }
+
+fn main() {
+  var rng = random.new(7)
+  routine = List<Step>.filled(7, :riffle(0))
+  Console.print("{shuffles.audit(routine, 52, 10_000, n => rng.below(n))}")
+
+  match shuffles.repeats_needed([:riffle(0)], 52, 10_000, 0.25, 100, n => rng.below(n)) {
+    :enough(repeats, _) => Console.print("Riffle {repeats} times.")
+    :not_enough(tried, _) => Console.print("{tried} riffles aren't enough.")
+  }
+}
+```
+```text
+Sign                 Average  Fair deck    Gap
+Neighbors              1.212      0.981  0.084
+Swapped neighbors      0.805      0.981  0.073
+Rising sequences      24.723     26.500  0.333
+Top item's place      23.831     25.500  0.053
+Bottom item's place   27.310     25.500  0.050
+Worst sign: Rising sequences
+Margin for luck: 0.020 in 10,000 trials
+Verdict: caught
+Riffle 8 times.
+```
+
+`Sign.all` lists the signs: `:neighbors`, `:swapped_neighbors`, `:rising_sequences`,
+`:top_item_place` and `:bottom_item_place`. The last two are where the original top and bottom items
+end, and the top place is 0.
+
+| Call | What it gives |
+|-|-|
+| `audit.finding(sign)`, `audit.findings` | The sign's `tally` of the trials that gave each value from 0 to `size`, its `average`, the `fair_average` and the `gap`. |
+| `audit.worst()` | The finding with the largest gap. A tie goes to the earlier sign. |
+| `audit.margin()` | The margin for luck, which is 2 divided by the square root of the trials. |
+| `audit.is_caught()` | Whether the worst gap is above the margin. |
+
+The gap is the largest difference, over all values, between the share of trials at or below that
+value and a fair deck's chance of that. Repeats that meet your gap are still caught if their worst
+gap is above the margin, so allow just the margin to find the first number that isn't caught.
+
+10,000 trials of five steps take about 0.05 seconds on 52 cards, and 0.3 on 416. An audit's memory
+doesn't grow with its trials, but `repeats_needed` keeps a deck for each, at 8 bytes an item. Both
+work out a fair deck exactly, which takes about as long as a distance does.
 
 ## What's proved
 - A routine that succeeds returns exactly the items that it was given. It doesn't fail or panic if
@@ -82,6 +134,15 @@ longer for an extreme distance: 1e-300 takes a minute for 416 items.
 - The five counts of `survivors` are the true ones for the record's order.
 - The recommended number of riffles has a `riffle_distance` within yours, and no smaller number
   does. That `riffle_distance` is the true distance, rounded to the nearest F64, is only tested.
+- An audit that succeeds plans your routine once for each trial. Each sign's tally counts exactly
+  those shuffles, each once and under its true value. No sign has a larger gap than the worst one.
+- `repeats_needed` starts from unshuffled decks, and each repeat shuffles each deck once, in turn.
+  If it says `:enough`, its audit's worst gap is within yours. If not, it tried the most repeats and
+  the gap isn't. Either way that audit tallies the final decks, the audits of the same decks after
+  fewer repeats all missed your gap, and there's no further repeat. Working out a gap from a tally
+  is only tested.
+- An audit or a search that has to be refused fails before any shuffle. No other fails while its
+  random numbers are in range.
 - The package's indexes and arithmetic are safe.
 
 The proofs about items are checked for lists of text, and for random numbers that come from any
@@ -95,6 +156,8 @@ use those proofs.
 - Three checks in the calculation of a distance, which would panic: that its numbers aren't too
   large to hold, and that its two divisions can be done. The proof about the recommendation only
   covers calls that return.
+- That the divisions for a fair deck, an average or a gap can be done, which would panic too. So the
+  proofs about audits only cover calls that return.
 
 ## What's only tested
 - The chance of each move, by trying every sequence of random numbers: cuts at every clumsiness on
@@ -102,8 +165,16 @@ use those proofs.
 - Which numbers `plan` and `perform` ask for and which moves they then choose, against a plain
   model at every clumsiness, and that the same numbers give the same shuffle.
 - The distances, against Bayer and Diaconis's table for 52 cards, their sum written out in full for
-  up to 30, a separate exact calculation at a few sizes up to 1,000, and every possible outcome of
+  up to 30, a separate exact calculation at a few sizes up to 1,200, and every possible outcome of
   the package's own riffles on small decks.
-- That steps, moves and counts read back from JSON and bytes as they were saved.
-- That another project can add the package, run the example above and the demo, print moves and
-  failures, undo a shuffle from saved moves, and shuffle and restore a million items.
+- A fair deck's chances and averages, against counting every order of up to 8 items. The chances of
+  neighbors and rising sequences are also checked against their closed forms at four sizes up to
+  104, and the averages at 52 and 1,200.
+- An audit's averages, gaps and ties for the worst sign, against a plain model on up to 5 items, and
+  a separate exact calculation on 52 and 416. Its margin, verdict and table, on examples.
+- That an audit and a search ask for just the numbers that their shuffles would, and which refusal
+  comes first. Their times and memory were measured by hand.
+- That steps, moves, counts and findings read back from JSON and bytes as they were saved.
+- That another project can add the package, run the examples above and the demo, print moves and
+  failures, undo a shuffle from saved moves, shuffle and restore a million items, and audit 416
+  cards in 10,000 trials.

@@ -17,8 +17,13 @@ expect_output() {
   diff -u expected printed
 }
 
-echo "The README's example prints what its comments say."
-awk '/^```/ { inside = ($0 == "```stet"); next } inside' "$package/README.md" > src/main.stet
+# Prints one of the README's fenced blocks, counting from 1.
+readme_block() {
+  awk -v wanted="$1" '/^```/ { fences++; next } fences == 2 * wanted - 1' "$package/README.md"
+}
+
+echo "The README's first example prints what its comments say."
+readme_block 1 > src/main.stet
 expect_output <<'END'
 5 2 6 7 3 8 4 A
 Surviving neighbors: 1
@@ -26,6 +31,10 @@ A 2 3 4 5 6 7 8
 0.334
 7
 END
+
+echo "The README's audit prints what's shown below it."
+readme_block 2 > src/main.stet
+readme_block 3 | expect_output
 
 echo "The demo prints what it does inside the package."
 sed 's|^import shuffles|import cards/shuffles|' "$package/demo/main.stet" > src/main.stet
@@ -115,6 +124,39 @@ fn main() {
 END
 stet prove
 echo true | expect_output
+
+echo "A user can audit eight decks, read the findings, and print each refusal."
+cat > src/main.stet <<'END'
+import random
+import cards/shuffles { Sign, Step }
+
+fn main() {
+  var rng = random.new(7)
+  routine: List<Step> = [:riffle(0), :overhand(70), :pile_deal(3, 5), :riffle(20), :cut(40)]
+  audit = shuffles.audit(routine, 416, 10_000, n => rng.below(n))
+  Console.print("{audit.findings.map(finding => finding.tally.sum())} {audit.is_caught()}")
+  Console.print("{Sign.all} {shuffles.fair_deck(2).chances(:neighbors)}")
+  Console.print("{shuffles.audit([], 2, 16, _ => 0).worst()}")
+  repeats = shuffles.repeats_needed(routine, 416, 10_000, 0.02, 1, n => rng.below(n))
+  Console.print("{repeats}".lines()[0])
+
+  _ = shuffles.audit(routine, 0, 64, _ => 0) catch e { Console.print("{e}") }
+  _ = shuffles.audit(routine, 52, 0, _ => 0) catch e { Console.print("{e}") }
+  _ = shuffles.repeats_needed(routine, 52, 64, 5.0, 9, _ => 0) catch e { Console.print("{e}") }
+  _ = shuffles.repeats_needed(routine, 52, 63, 0.25, 9, _ => 0) catch e { Console.print("{e}") }
+}
+END
+stet prove
+expect_output <<'END'
+[10000, 10000, 10000, 10000, 10000] true
+[neighbors, swapped_neighbors, rising_sequences, top_item_place, bottom_item_place] [0.5, 0.5, 0]
+Neighbors: average 1.000, fair deck 0.500, gap 0.500
+Repeats needed: more than 1
+the deck has to have at least one item
+an audit needs at least one trial
+an allowed gap has to be from 0 to 1
+a gap below the margin for luck, 2 / sqrt(trials), needs more trials
+END
 
 echo "A user can't change a record's moves or its order without the other."
 for field in moves order; do
