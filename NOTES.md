@@ -1,12 +1,18 @@
 # Notes
 
 ## Open questions
-None.
+- **May a weave's slips change the order within a packet?** The weave is a kind of riffle, so rule 3
+  says no. But by the ticket's words, an item that slips twice in a row passes the next item of its
+  own packet: an out weave of A B C D E F at 100 would give D B E C F A, with A below B and C. The
+  ticket doesn't name rule 3, so the rule is kept. That second slip doesn't happen, and this weave
+  gives D A E B F C. None of the ticket's cases is affected, but on 52 cards about 11% of weaves at
+  clumsiness 5 are, and 83% at 20. If you want those slips, rule 3 and SPEC.md need an exception
+  for weaves, and a weave needs its own kind of move.
 
 ## Rules that must always hold
 1. A routine gives back exactly the items that I gave it, with none lost and none doubled.
 2. Reversing the record puts my items back in their original order.
-3. A riffle never changes the order within either packet.
+3. A riffle never changes the order within either packet. A weave is a riffle too.
 4. The recommended number of riffles meets my distance, and no smaller number does.
 5. The same random numbers give the same shuffle, and the record tells what really happened.
 6. The counts of runs and neighbors, and the distances, are the true ones.
@@ -14,13 +20,23 @@ None.
    for each sign.
 8. A fair deck's chances are what counting every order would give.
 9. The repeats needed meet my gap, and no fewer did on those same decks.
+10. A weave at clumsiness 0 is the perfect one, for any number of items.
+11. Undoing a routine that has weaves puts my items back in their original order.
+12. Routines and moves that I've already saved read back as they were, and give the same shuffles.
 
 ## Other rules
 - A cut of two or more items leaves at least one in each packet, and every allowed place is equally
   likely. A neat cut of an odd deck falls on either side of the middle item. The reach of a clumsy
   one is its percentage of the way from there to a packet of one item, rounded down.
 - A riffle may have an empty packet, as the ideal model requires, and then changes nothing.
-- At clumsiness 100 the whole deck sticks together, so any step but a cut changes nothing.
+- At clumsiness 100 the whole deck sticks together, so any step but a cut or a weave changes nothing.
+- A weave cuts in the middle, and the packets alternate from the top down. An out weave begins with
+  the top packet, and an in weave with the bottom one. In an odd deck, that one has the extra item.
+- Then each place of a weave but the last, from the top down, asks for one number below 100. If it's
+  below the clumsiness, the item that's now there trades with the one below it, unless they're from
+  the same packet. A place asks even then. At 0 and at 100, none does.
+- A weave's move is a `:riffle`, which names the packet that each place was filled from.
+- Distances and recommendations are for ideal riffles alone, and don't apply to weaves.
 - A step that leaves nothing to chance uses no random numbers, and an ideal riffle uses one coin
   toss (`n` is 2) for each item. A riffle at 100 uses one toss, for the packet that holds the deck.
 - There may be more piles than items, and a deck may be empty.
