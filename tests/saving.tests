@@ -2,14 +2,43 @@
 // those values can stop that from compiling, so `Saved` has a field for each kind.
 
 import bytes { Bytes }
+import codec
 import json { Json }
-import shuffles { Finding, Move, Step, Survivors }
+import random
+import shuffles { Finding, Move, Record, Step, Survivors }
 
 data Saved is Json, Bytes { routine: List<Step>, moves: List<Move>, survivors: Survivors }
 
 test "steps, moves and counts read back as they were saved" (saved: Saved) {
   expect json.decode<Saved>(json.encode(saved)) == saved
   expect bytes.try_decode<Saved>(bytes.encode(saved)) == saved
+}
+
+data Game is Json, Bytes { routine: List<Step>, moves: List<Move> }
+
+fn replayed(moves: [Move], cards: Str) -> List<Char> {
+  var record = Record.new(cards.size)
+  for move in moves { record.add(move) }
+  record.apply(cards.char_list())
+}
+
+// The package wrote these before it had weaves, for a shuffle of A to F with the seed 7.
+const old_json = `{"routine":[{"riffle":20},{"overhand":70},{"pile_deal":[3,5]},{"cut":40}],`
+  + `"moves":[{"riffle":["bottom","top","top","top","top","bottom"]},{"overhand":[1,1,1,3]},`
+  + `{"pile_deal":[3,[1,1,1,1,1,1]]},{"cut":3}]}`
+
+const old_hex = "823407355a64c1e95066c08d25c02c7bc02c7bc02c7bc02c7bc08d25c19de64401010103c235ad03"
+  + "46010101010101c195db0364c1e95014c19de61846c235ad0305c195db1828"
+
+test "a routine and moves that were saved earlier read back, and give the same shuffle" {
+  game = json.decode<Game>(old_json)
+  old_bytes = codec.from_hex(old_hex) else panic("that's hex")
+  expect bytes.try_decode<Game>(old_bytes) == game
+  expect game.routine == [:riffle(20), :overhand(70), :pile_deal(3, 5), :cut(40)]
+  expect replayed(game.moves, "ABCDEF") == "DEFBCA".char_list()
+
+  var rng = random.new(7)
+  expect shuffles.plan(game.routine, 6, n => rng.below(n)).moves == game.moves
 }
 
 data Report is Json, Bytes { findings: List<Finding> }
