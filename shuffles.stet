@@ -21,6 +21,7 @@ pub type PileCount = moves.PileCount
 pub type Record = records.Record
 pub type WrongSize = records.WrongSize
 pub type Step = steps.Step
+pub type WeaveKind = steps.WeaveKind
 pub type Clumsiness = steps.Clumsiness
 pub type Limit = steps.Limit
 pub type BadRandomNumber = steps.BadRandomNumber

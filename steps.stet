@@ -5,8 +5,11 @@ import ./moves { ClumpSize, Move, Packet, PileCount }
 // A percentage, from 0 for the neatest hands to 100 for the clumsiest.
 pub type Clumsiness = Int where 0 <= it <= 100
 
-// In every step but a cut, clumsiness is the chance that an item sticks to the one before it, so
-// that the two fall together and keep their order.
+// An out weave begins with the top packet's first item, and an in weave with the bottom packet's.
+pub type WeaveKind = out | in
+
+// In every step but a cut or a weave, clumsiness is the chance that an item sticks to the one
+// before it, so that the two fall together and keep their order.
 pub type Step =
   // Cuts in the middle at 0, and up to that percentage of the way from there to either end. Each
   // packet gets at least one item, if there are two.
@@ -17,6 +20,10 @@ pub type Step =
   | overhand(Clumsiness)
   // Deals onto this many piles in turn, and stacks them with the first on top.
   | pile_deal(PileCount, Clumsiness)
+  // A riffle whose packets alternate from a cut in the middle, also called a faro shuffle. At 0
+  // it's perfect. Clumsiness is the chance that an item slips below the next, if that's from the
+  // other packet. Its move is a `:riffle`.
+  | weave(WeaveKind, Clumsiness)
 
 // A random number has to be at least 0 and below this.
 pub type Limit = Int where it >= 1
@@ -39,6 +46,7 @@ internal fn Step.choose_move<E>(self, size: Size, below: fn(Limit) -> Int fails 
     :riffle(clumsiness) => :riffle(choose_packets(size, clumsiness, below))
     :overhand(clumsiness) => :overhand(choose_clumps(size, clumsiness, below))
     :pile_deal(piles, clumsiness) => :pile_deal(piles, choose_clumps(size, clumsiness, below))
+    :weave(kind, clumsiness) => :riffle(choose_weave(kind, size, clumsiness, below))
   }
 }
 
@@ -53,6 +61,7 @@ pub spec fn Step.allows(self, move: Move, size: Int) -> Bool {
         and dealt_piles == piles
         and allows_clumps(clumsiness, clumps)
     }
+    :weave(kind, clumsiness) => move is :riffle(sources) and allows_weave(kind, clumsiness, sources)
   }
 }
 
@@ -72,6 +81,13 @@ pub spec fn allows_clumps(clumsiness: Clumsiness, clumps: [ClumpSize]) -> Bool {
     100 => clumps.size <= 1
     else => true
   }
+}
+
+// The cut is in the middle, and the packet that begins has any extra item. At 0 they alternate.
+pub spec fn allows_weave(kind: WeaveKind, clumsiness: Clumsiness, sources: [Packet]) -> Bool {
+  first: Packet = if kind == :out { :top } else { :bottom }
+  sources.count_of(first) == (sources.size + 1) / 2
+    and (clumsiness > 0 or every place, source in sources { (source == first) == (place % 2 == 0) })
 }
 
 fn choose_cut<E>(size: Size, clumsiness: Clumsiness, below: fn(Limit) -> Int fails E) -> Size {
@@ -101,6 +117,28 @@ fn choose_packets<E>(
   sources
 }
 
+// A slip trades the packets that two places are filled from, and not the items. That's the same
+// unless both are from one packet, as after a slip just above. Then it changes nothing, since a
+// riffle never changes the order within a packet.
+fn choose_weave<E>(
+  kind: WeaveKind,
+  size: Size,
+  clumsiness: Clumsiness,
+  below: fn(Limit) -> Int fails E,
+) -> List<Packet> {
+  claim if succeeds {
+    result.size == size and allows_weave(kind, clumsiness, result)
+  }
+
+  turns: [Packet; 2] = if kind == :out { [:top, :bottom] } else { [:bottom, :top] }
+  var sources = List.filled_by(size, place => turns[place % 2])
+  for place in 0..size - 1 {
+    if fumbles(clumsiness, below) { sources.swap(place, place + 1) }
+  }
+
+  sources
+}
+
 fn choose_clumps<E>(
   size: Size,
   clumsiness: Clumsiness,
@@ -110,14 +148,19 @@ fn choose_clumps<E>(
 
   var clumps = List<ClumpSize>()
   for at in 0..size {
-    if at > 0 and sticks(clumsiness, below) { clumps[clumps.size - 1] += 1 } else { clumps.push(1) }
+    if at > 0 and fumbles(clumsiness, below) {
+      clumps[clumps.size - 1] += 1
+    } else {
+      clumps.push(1)
+    }
   }
 
   clumps
 }
 
-// A certain answer uses no number, so that an ideal riffle can be driven by coin tosses alone.
-fn sticks<E>(clumsiness: Clumsiness, below: fn(Limit) -> Int fails E) -> Bool {
+// Whether an item sticks, or in a weave slips. A certain answer uses no number, so that an ideal
+// riffle can be driven by coin tosses alone.
+fn fumbles<E>(clumsiness: Clumsiness, below: fn(Limit) -> Int fails E) -> Bool {
   clumsiness == 100 or (clumsiness > 0 and draw(100, below) < clumsiness)
 }
 

@@ -4,6 +4,7 @@
 import random
 import shuffles { ClumpSize, Clumsiness, Move, Packet, Step }
 import ./sources { Dice }
+import ./weaves
 
 // A plain model of the hands, which decides about one item at a time.
 fn chosen_by_hand(step: Step, size: Size, edit dice: Dice) -> Move {
@@ -28,6 +29,15 @@ fn chosen_by_hand(step: Step, size: Size, edit dice: Dice) -> Move {
     }
     :overhand(clumsiness) => :overhand(clumps_by_hand(clumsiness, size, edit dice))
     :pile_deal(piles, clumsiness) => :pile_deal(piles, clumps_by_hand(clumsiness, size, edit dice))
+    :weave(kind, clumsiness) => {
+      slips = List.filled_by(max(size - 1, 0), _ => match clumsiness {
+        0 => false
+        100 => true
+        else => dice.below(100) < clumsiness
+      })
+
+      :riffle(weaves.by_hand(kind, size, slips).map(card => card.packet))
+    }
   }
 }
 
@@ -78,20 +88,22 @@ test "every clumsiness is used as it's given" {
       :cut(clumsiness),
       :pile_deal(4, clumsiness),
       :riffle(100 - clumsiness),
+      :weave(:out, clumsiness),
+      :weave(:in, 100 - clumsiness),
     ]
 
     expect_the_models_moves(routine, 312, clumsiness)
   }
 }
 
-test "at clumsiness 100 only a cut changes the deck" (items: List<u8>, seed: Int) {
+test "at clumsiness 100 a deck that sticks together doesn't change" (items: List<u8>, seed: Int) {
   var rng = random.new(seed)
   step = each(Step.riffle(100), Step.overhand(100), Step.pile_deal(3, 100))
   expect shuffles.perform([step], items, n => rng.below(n)).items == items
 }
 
 test "a number that's out of range is refused, wherever it comes in a routine" {
-  routine: List<Step> = [:cut(100), :riffle(50), :overhand(50), :pile_deal(2, 50)]
+  routine: List<Step> = [:cut(100), :riffle(50), :overhand(50), :pile_deal(2, 50), :weave(:in, 50)]
   var dice = Dice { rng: random.new(1) }
   _ = shuffles.plan(routine, 5, n => dice.below(n))
 

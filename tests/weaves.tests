@@ -1,0 +1,102 @@
+import shuffles { BadRandomNumber, Packet, Step, WeaveKind }
+import ./sources { no_number }
+
+// Weaves the letters with exactly these random numbers, which each have to be asked for below 100.
+fn woven(step: Step, letters: Str, numbers: [Int]) -> Text {
+  var limits = List<Int>()
+  shuffled = shuffles.perform([step], letters.char_list(), limit => {
+    limits.push(limit)
+    numbers[limits.size - 1]
+  })
+
+  expect limits == List.filled(numbers.size, 100)
+  expect shuffled.record.undo(shuffled.items) == letters.char_list()
+  shuffled.items.map(letter => "{letter}").join("")
+}
+
+test "a perfect weave alternates the two halves" {
+  expect woven(:weave(:out, 0), "ABCDEF", []) == "ADBECF"
+  expect woven(:weave(:in, 0), "ABCDEF", []) == "DAEBFC"
+}
+
+test "in an odd deck, the packet that begins has the extra item" {
+  expect woven(:weave(:out, 0), "ABCDE", []) == "ADBEC"
+  expect woven(:weave(:in, 0), "ABCDE", []) == "CADBE"
+}
+
+fn after_perfect_weaves(kind: WeaveKind, count: Size) -> List<Size> {
+  shuffles.plan(List<Step>.filled(count, :weave(kind, 0)), 52, no_number).order
+}
+
+test "eight perfect out weaves put 52 cards back, and so do 52 in weaves" {
+  in_order = List<Size>.filled_by(52, place => place)
+  for fewer in 1..=7 { expect after_perfect_weaves(:out, fewer) != in_order }
+  expect after_perfect_weaves(:out, 8) == in_order
+  expect after_perfect_weaves(:in, 26) == in_order.reversed()
+  expect after_perfect_weaves(:in, 52) == in_order
+}
+
+test "an item slips when its place's number is below the clumsiness" {
+  expect woven(:weave(:out, 20), "ABCDEF", [50, 19, 20, 0, 99]) == "ABDCEF"
+  expect woven(:weave(:in, 20), "ABCDE", [0, 99, 99, 5]) == "ACDEB"
+}
+
+test "a bad number fails a weave as it fails any shuffle" {
+  expect woven(:weave(:in, 20), "ABCDE", [100, 99, 99, 5]) fails BadRandomNumber {
+    number: 100,
+    limit: 100,
+  }
+}
+
+test "no weave changes an empty deck or a single item, or asks for a number" {
+  letters = each("", "A")
+  expect woven(:weave(each(WeaveKind.all), each(0, 1, 50, 99, 100)), letters, []) == letters
+}
+
+test "a weave at 100 slips without asking for a number" {
+  expect woven(:weave(:out, 100), "AB", []) == "BA"
+  expect woven(:weave(:in, 100), "AB", []) == "AB"
+}
+
+// See the open question in NOTES.md.
+test "an item doesn't slip past one from its own packet, though its place asks for a number" {
+  expect woven(:weave(:out, 20), "ABCDEF", [0, 0, 99, 99, 99]) == "DABECF"
+  expect woven(:weave(:out, 20), "ABCDEF", [0, 0, 0, 99, 99]) == "DAEBCF"
+  expect woven(:weave(:out, 100), "ABCDEF", []) == "DAEBFC"
+  expect woven(:weave(:in, 100), "ABCDE", []) == "ACBDE"
+}
+
+pub data Card { origin: Size, packet: Packet }
+
+// A plain model, which moves the cards themselves. `slips` has an answer for each place but the
+// last.
+pub fn by_hand(kind: WeaveKind, size: Size, slips: [Bool]) -> List<Card> {
+  top_size = if kind == :out { size - size / 2 } else { size / 2 }
+  var top = List<Card>(), bottom = List<Card>()
+  for origin in 0..top_size { top.push(Card { origin, packet: :top }) }
+  for origin in top_size..size { bottom.push(Card { origin, packet: :bottom }) }
+
+  var deck = List<Card>(), is_tops_turn = kind == :out
+  while deck.size < size {
+    deck.push(if is_tops_turn { top.remove(0) } else { bottom.remove(0) })
+    is_tops_turn = not is_tops_turn
+  }
+
+  for place, does_slip in slips {
+    if does_slip and deck[place].packet != deck[place + 1].packet { deck.swap(place, place + 1) }
+  }
+
+  deck
+}
+
+test "every set of slips in a small deck gives the order that it does by hand" {
+  kind = each(WeaveKind.all)
+  size = each(1..=10)
+  for bits in 0..1 << (size - 1) {
+    slips = List.filled_by(size - 1, place => ((bits >> place) & 1) == 1)
+    var numbers = slips.reversed().map(does_slip => if does_slip { 29 } else { 30 })
+    record = shuffles.plan([:weave(kind, 30)], size, _ => numbers.pop() else panic("too many"))
+    expect numbers.is_empty()
+    expect record.order == by_hand(kind, size, slips).map(card => card.origin)
+  }
+}
