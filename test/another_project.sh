@@ -99,6 +99,31 @@ expect_output <<'END'
 A 2 3
 END
 
+echo "A user can print and save weaves, and make them on a million items."
+cat > src/main.stet <<'END'
+import json { Json }
+import random
+import cards/shuffles { Step, WeaveKind }
+
+data Dealer is Json { routine: List<Step> }
+
+fn main() {
+  dealer = Dealer { routine: [:weave(:out, 5), :cut(40), :weave(WeaveKind.in, 0)] }
+  Console.print("{dealer.routine} {shuffles.plan([:weave(:in, 0)], 3, _ => 0).moves}")
+  Console.print(json.encode(dealer))
+
+  var rng = random.new(7)
+  cards = List.filled_by(1_000_001, number => number)
+  shuffled = shuffles.perform(dealer.routine, cards, n => rng.below(n))
+  Console.print("{shuffled.items == cards} {shuffled.record.undo(shuffled.items) == cards}")
+}
+END
+expect_output <<'END'
+[weave(out, 5), cut(40), weave(in, 0)] [riffle([bottom, top, bottom])]
+{"routine":[{"weave":["out",5]},{"cut":40},{"weave":["in",0]}]}
+false true
+END
+
 echo "A user can prove that their own kind of item comes back with no panic, and a million of them do."
 cat > src/main.stet <<'END'
 import random

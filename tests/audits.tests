@@ -41,6 +41,13 @@ test "a neat deal is caught without any random numbers" {
   expect found.is_caught()
 }
 
+test "a perfect weave is caught by its two rising sequences" {
+  found = audit([:weave(:out, 0)], 52, 100, no_number)
+  expect averages(found) == [0.0, 0.0, 2.0, 0.0, 51.0]
+  expect found.worst().sign == :rising_sequences
+  expect found.is_caught()
+}
+
 test "a gap that ties with the margin isn't caught" {
   trials = each(1, 16, 17)
   found = audit([], 2, trials, no_number)

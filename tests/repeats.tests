@@ -43,6 +43,10 @@ test "ten cuts aren't enough" {
   expect repeats_needed([:cut(100)], 52, 10_000, 0.25, 10, n => rng.below(n)) is :not_enough(10, _)
 }
 
+test "twenty perfect weaves aren't enough" {
+  expect repeats_needed([:weave(:out, 0)], 52, 100, 0.25, 20, no_number) is :not_enough(20, _)
+}
+
 type SmallDeck = Int where 1 <= it <= 5
 type FewRepeats = Int where 0 <= it <= 6
 type Trials = Int where 45 <= it <= 70

@@ -41,6 +41,17 @@ test "a routine and moves that were saved earlier read back, and give the same s
   expect shuffles.plan(game.routine, 6, n => rng.below(n)).moves == game.moves
 }
 
+test "a routine of weaves and a weave's moves read back as they were saved" {
+  var numbers: List<Int> = [50, 19, 20, 0, 99]
+  moves = shuffles.plan([:weave(:out, 20)], 6, _ => numbers.remove(0)).moves
+  game = Game { routine: [:weave(:out, 5), :cut(40), :weave(:in, 0)], moves }
+
+  read_back =
+    each(json.try_decode<Game>(json.encode(game)), bytes.try_decode<Game>(bytes.encode(game)))
+  expect read_back == game
+  expect read_back is some(saved) and replayed(saved.moves, "ABCDEF") == "ABDCEF".char_list()
+}
+
 data Report is Json, Bytes { findings: List<Finding> }
 
 test "an audit's findings print, and read back as they were saved" {
