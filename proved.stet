@@ -3,7 +3,8 @@
 // A generic function is proved for the types and closures that it's given. So the random numbers
 // here come from a list that may hold anything, and may run out.
 
-import ./shuffles { Clumsiness, Record, Shuffled, Step }
+import ./shuffles { Clumsiness, Record, Shuffled, Step, WeaveKind }
+import ./steps { is_tops_turn, top_size }
 import ./table_model { after_moves, keeps_packets_in_order }
 
 pub data OutOfNumbers {}
@@ -50,6 +51,42 @@ pub fn riffle_once(
   }
 
   shuffles.perform([:riffle(clumsiness)], items, _ => numbers.pop() else fail OutOfNumbers {})
+}
+
+// However its items slip, a weave still has each half of the deck in the order that it was given
+// in.
+pub fn weave_once(
+  kind: WeaveKind,
+  clumsiness: Clumsiness,
+  items: List<Text>,
+  take numbers: List<Int>,
+) -> Shuffled<Text> {
+  claim if succeeds {
+    result.record.moves is [:riffle(sources)]
+      and sources.count(source => source == :top) == top_size(kind, items.size)
+      and keeps_packets_in_order(items, sources, result.items)
+  }
+
+  shuffles.perform([:weave(kind, clumsiness)], items, _ => numbers.pop() else fail OutOfNumbers {})
+}
+
+// A weave at 0 needs no random numbers, and takes the items of the two halves in turn.
+pub fn perfect_weave(kind: WeaveKind, items: List<Text>) -> List<Text> {
+  spec cut = top_size(kind, items.size)
+
+  claim succeeds and result.size == items.size
+  claim succeeds and every place, item in result {
+    item == if is_tops_turn(kind, place) { items[place / 2] } else { items[cut + place / 2] }
+  }
+
+  shuffled = shuffles.perform([:weave(kind, 0)], items, _ => fail OutOfNumbers {})
+  if shuffled.record.moves is [:riffle(sources)] {
+    prove shuffled.items == table_model.after_move(:riffle(sources), items)
+    prove shuffled.items == table_model.woven(items[..cut], items[cut..], sources)
+    proof table_model.alternating_places(items[..cut], items[cut..], sources, kind == :out)
+  }
+
+  shuffled.items
 }
 
 // A routine never fails or panics while its random numbers are in range.

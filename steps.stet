@@ -83,12 +83,19 @@ pub spec fn allows_clumps(clumsiness: Clumsiness, clumps: [ClumpSize]) -> Bool {
   }
 }
 
-// The cut is in the middle, and the packet that begins has any extra item. At 0 they alternate.
+// The cut is in the middle, and at 0 the packets take turns.
 pub spec fn allows_weave(kind: WeaveKind, clumsiness: Clumsiness, sources: [Packet]) -> Bool {
-  first: Packet = if kind == :out { :top } else { :bottom }
-  sources.count_of(first) == (sources.size + 1) / 2
-    and (clumsiness > 0 or every place, source in sources { (source == first) == (place % 2 == 0) })
+  sources.count(source => source == :top) == top_size(kind, sources.size)
+    and (clumsiness > 0
+      or every place, source in sources { (source == :top) == is_tops_turn(kind, place) })
 }
+
+// How many items a weave cuts off the top. The packet that begins has any extra one.
+pub spec fn top_size(kind: WeaveKind, size: Int) -> Int {
+  if kind == :out { size - size / 2 } else { size / 2 }
+}
+
+pub spec fn is_tops_turn(kind: WeaveKind, place: Int) -> Bool { (place % 2 == 0) == (kind == :out) }
 
 fn choose_cut<E>(size: Size, clumsiness: Clumsiness, below: fn(Limit) -> Int fails E) -> Size {
   claim if succeeds { allows_cut(clumsiness, size, result) }

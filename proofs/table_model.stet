@@ -190,6 +190,31 @@ proof fn weaving_keeps_packets<T: Exact>(top: [T], bottom: [T], sources: [Packet
   }
 }
 
+// Where each item lands if the packets take turns.
+pub proof fn alternating_places<T: Exact>(
+  top: [T],
+  bottom: [T],
+  sources: [Packet],
+  top_begins: Bool,
+) {
+  require top.size + bottom.size == sources.size
+  require top.size == (sources.size + Int(top_begins)) / 2
+  require every place, source in sources { (source == :top) == ((place % 2 == 0) == top_begins) }
+  claim woven(top, bottom, sources).size == sources.size
+  claim every place, item in woven(top, bottom, sources) {
+    identical(item, if sources[place] == :top { top[place / 2] } else { bottom[place / 2] })
+  }
+
+  if sources.last() is some(source) {
+    above = sources[..sources.size - 1]
+    if source == :top {
+      alternating_places(top[..top.size - 1], bottom, above, top_begins)
+    } else {
+      alternating_places(top, bottom[..bottom.size - 1], above, top_begins)
+    }
+  }
+}
+
 proof fn moves_keep_size<T: Exact>(made: [Move], items: [T]) {
   claim after_moves(made, items).size == items.size
 
