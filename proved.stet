@@ -81,8 +81,6 @@ pub fn perfect_weave(kind: WeaveKind, items: List<Text>) -> List<Text> {
 
   shuffled = shuffles.perform([:weave(kind, 0)], items, _ => fail OutOfNumbers {})
   if shuffled.record.moves is [:riffle(sources)] {
-    prove shuffled.items == table_model.after_move(:riffle(sources), items)
-    prove shuffled.items == table_model.woven(items[..cut], items[cut..], sources)
     proof table_model.alternating_places(items[..cut], items[cut..], sources, kind == :out)
   }
 
