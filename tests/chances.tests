@@ -84,6 +84,16 @@ test "each item of an overhand shuffle or a deal sticks with the step's chance" 
   ])
 }
 
+test "each item of a weave slips with the step's chance, unless it has just slipped" {
+  slip: Clumsiness = each(0, 1, 30, 99, 100)
+  stay = 100 - slip
+  expect chances(:weave(:out, slip), 3) == shares_of(100 * 100, [
+    (:riffle([:top, :bottom, :top]), stay * stay),
+    (:riffle([:bottom, :top, :top]), slip * 100),
+    (:riffle([:top, :top, :bottom]), stay * slip),
+  ])
+}
+
 test "a riffle only changes packets if an item doesn't stick, and then half of the time" {
   stick: Clumsiness = each(0, 1, 30, 99, 100)
 
