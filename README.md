@@ -1,8 +1,9 @@
 # Shuffles Done by Hand
 
-A Stet package that models the riffles, cuts, overhand shuffles and pile deals of real hands, on
-any items. It records each shuffle so that you can undo it, counts how much of the original order
-is left, audits any routine against a fair deck, and calculates how many ideal riffles a deck needs.
+A Stet package that models the riffles, weaves, cuts, overhand shuffles and pile deals of real
+hands, on any items. It records each shuffle so that you can undo it, counts how much of the
+original order is left, audits any routine against a fair deck, and calculates how many ideal
+riffles a deck needs.
 
 Add it to your program with `stet add PATH/TO/THIS/FOLDER cards/shuffles`, and then:
 
@@ -39,6 +40,18 @@ one that comes from a user with `shuffles.Clumsiness.of(n)`.
 | `:riffle(c)` | The ideal riffle of Gilbert, Shannon and Reeds, which is random and not a perfect weave. | Each item has a c% chance of sticking to the one before, so the clumps are longer and the packets less even. |
 | `:overhand(c)` | Slides off one item at a time, which reverses the deck. | The same chance of sticking. At 80, a clump averages five items. |
 | `:pile_deal(piles, c)` | Deals one item to each pile in turn, and stacks the piles with the first on top. | The same chance of sticking. A clump lands on one pile, in its order. |
+| `:weave(:out, c)`, `:weave(:in, c)` | A perfect faro shuffle: cuts in the middle, and alternates the packets item by item. | At each place but the last, from the top down, the item that's there has a c% chance of slipping below the next. |
+
+An out weave begins with the top packet, so A B C D E F becomes A D B E C F, and eight perfect ones
+put 52 cards back in order. An in weave begins with the bottom packet, and gives D A E B F C. In an
+odd deck, the packet that begins has the extra item.
+
+A weave is a kind of riffle, so its move is a `:riffle`, and it never changes the order within
+either packet. **An item that has just slipped doesn't slip again,** since it would pass one from
+its own packet. So at 100, the first two items trade places, then the next two, and so on.
+
+**Distances and recommendations are for ideal riffles alone, and don't apply to weaves.** Perfect
+weaves never mix a deck, however many you do. To judge a weave, use `audit` or `repeats_needed`.
 
 ## Calls
 | Call | What it gives |
@@ -126,11 +139,13 @@ work out a fair deck exactly, which takes about as long as a distance does.
 - The record tells what happened. Making its `moves` one after another, as table_model.stet defines
   them, gives the items that `perform` or `apply` returns, and gives the record's `order`.
 - `undo` reverses those moves, and so restores the original order.
-- No riffle in a routine changes the order within either packet. That's proved of the items that
-  `perform` returns after a riffle, and of the deck at each riffle of a longer routine.
+- No riffle or weave in a routine changes the order within either packet. That's proved of the items
+  that `perform` returns after one, and of the deck at each one in a longer routine.
+- A weave at 0 is the perfect one, for any number of items, and needs no random numbers. Every weave
+  cuts in the middle. Which items slip in a clumsy one is only tested.
 - There's one move of the right kind for each step. A cut stays within the reach of its clumsiness,
   no items stick together in an overhand shuffle or a deal at 0, and all of them do at 100, in a
-  riffle too. The chance of each move is only tested.
+  `:riffle` step too. The chance of each move is only tested.
 - The five counts of `survivors` are the true ones for the record's order.
 - The recommended number of riffles has a `riffle_distance` within yours, and no smaller number
   does. That `riffle_distance` is the true distance, rounded to the nearest F64, is only tested.
@@ -164,6 +179,8 @@ use those proofs.
   eleven decks of 2 to 203 items, and the other steps at five clumsinesses on three items.
 - Which numbers `plan` and `perform` ask for and which moves they then choose, against a plain
   model at every clumsiness, and that the same numbers give the same shuffle.
+- A weave's slips, against a model that moves the cards themselves, for every set of slips on up to
+  10 items.
 - The distances, against Bayer and Diaconis's table for 52 cards, their sum written out in full for
   up to 30, a separate exact calculation at a few sizes up to 1,200, and every possible outcome of
   the package's own riffles on small decks.
@@ -174,7 +191,9 @@ use those proofs.
   a separate exact calculation on 52 and 416. Its margin, verdict and table, on examples.
 - That an audit and a search ask for just the numbers that their shuffles would, and which refusal
   comes first. Their times and memory were measured by hand.
-- That steps, moves, counts and findings read back from JSON and bytes as they were saved.
+- That steps, moves, counts and findings read back from JSON and bytes as they were saved. One
+  routine and its moves that were saved before there were weaves still read back, and give the same
+  shuffle.
 - That another project can add the package, run the examples above and the demo, print moves and
   failures, undo a shuffle from saved moves, shuffle and restore a million items, and audit 416
   cards in 10,000 trials.

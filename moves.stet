@@ -17,7 +17,7 @@ pub type Move =
   // This many items went from the top to the bottom.
   | cut(Size)
   // The packet that each place in the riffled deck was filled from, starting at the top. The top
-  // packet had as many items as there are `:top`s.
+  // packet had as many items as there are `:top`s. A weave makes this move too.
   | riffle(List<Packet>)
   // Clumps of these sizes were slid off the top, and each landed on the one before.
   | overhand(List<ClumpSize>)

@@ -91,7 +91,7 @@ pub fn plan<E>(routine: [Step], size: Size, below: fn(Limit) -> Int fails E) -> 
 // Returns how far `riffles` ideal riffles of `size` different items are from a uniform shuffle,
 // from 0 to 1. That's the total variation distance: the most that any event's probability differs
 // between the two. The result is the nearest F64 to the exact value. Its time grows with about the
-// cube of the size.
+// cube of the size. It doesn't apply to weaves, so audit those.
 pub fn riffle_distance(size: Size, riffles: Size) -> F64 {
   OrderCounts.new(size).distance_after(riffles)
 }
@@ -113,6 +113,7 @@ pub BadDistance is Shown {
 }
 
 // Returns the smallest number of ideal riffles whose `riffle_distance` is at most `max_distance`.
+// It doesn't apply to weaves, so use `repeats_needed` for those.
 pub fn recommended_riffles(size: Size, max_distance: F64) -> Size fails BadDistance {
   claim succeeds == (0.0 < max_distance <= 1.0 or (max_distance == 0.0 and size < 2))
   claim if succeeds { riffle_distance(size, result) <= max_distance }
