@@ -134,31 +134,43 @@ doesn't grow with its trials, but `repeats_needed` keeps a deck for each, at 8 b
 work out a fair deck exactly, which takes about as long as a distance does.
 
 ## What's proved
-- A routine that succeeds returns exactly the items that it was given. It doesn't fail or panic if
-  it gets random numbers that are in range.
+Shuffles:
+- A routine gives back exactly the items that it was given. It doesn't fail or panic while its
+  random numbers are in range.
 - The record tells what happened. Making its `moves` one after another, as table_model.stet defines
   them, gives the items that `perform` or `apply` returns, and gives the record's `order`.
-- `undo` reverses those moves, and so restores the original order.
-- No riffle or weave in a routine changes the order within either packet. That's proved of the items
-  that `perform` returns after one, and of the deck at each one in a longer routine.
-- A weave at 0 is the perfect one, for any number of items, and needs no random numbers. Every weave
-  cuts in the middle. Which items slip in a clumsy one is only tested.
-- There's one move of the right kind for each step. A cut stays within the reach of its clumsiness,
-  no items stick together in an overhand shuffle or a deal at 0, and all of them do at 100, in a
-  `:riffle` step too. The chance of each move is only tested.
+- `undo` restores the original order.
+- No riffle or weave changes the order within either packet, wherever it comes in a routine.
+- Each step makes one move, of the right kind.
+- A cut is no further from the middle than its clumsiness allows.
+- At clumsiness 0, no items stick together in an overhand shuffle or a deal. At 100, the whole deck
+  sticks together in those steps, and in a `:riffle` step.
+- Every weave cuts in the middle. At 0 it's perfect, for any number of items, and needs no random
+  numbers.
 - The five counts of `survivors` are the true ones for the record's order.
+
+**No proof says that a step mixes the deck.** Which move your random numbers choose, and how likely
+each move is, are only tested. That includes whether `:riffle(0)` is the ideal riffle, and which
+items slip in a clumsy weave.
+
+Recommendations and audits:
 - The recommended number of riffles has a `riffle_distance` within yours, and no smaller number
-  does. That `riffle_distance` is the true distance, rounded to the nearest F64, is only tested.
-- An audit that succeeds plans your routine once for each trial. Each sign's tally counts exactly
-  those shuffles, each once and under its true value. No sign has a larger gap than the worst one.
+  does.
+- An audit shuffles by your routine once for each trial. Each sign's tally counts exactly those
+  shuffles, each once and under its true value. No sign has a larger gap than the worst one.
 - `repeats_needed` starts from unshuffled decks, and each repeat shuffles each deck once, in turn.
-  If it says `:enough`, its audit's worst gap is within yours. If not, it tried the most repeats and
-  the gap isn't. Either way that audit tallies the final decks, the audits of the same decks after
-  fewer repeats all missed your gap, and there's no further repeat. Working out a gap from a tally
-  is only tested.
-- An audit or a search that has to be refused fails before any shuffle. No other fails while its
-  random numbers are in range.
-- The package's indexes and arithmetic are safe.
+  It stops with `:enough` as soon as the worst gap is within yours, or with `:not_enough` if that
+  hasn't happened by `max_repeats`. The audit that it returns tallies the decks as they then are.
+- An audit or a search is refused, before any shuffle, if it has no items or no trials. So is a
+  search whose allowed gap is outside 0 to 1, or below the margin for luck. Otherwise neither fails
+  while its random numbers are in range.
+
+**No proof says that the figures are right.** Working out a distance, a fair deck's chances, an
+average, a gap, the margin and the verdict is only tested, and the rules above take those figures as
+they come. They also only cover calls that return, and not the panics in the next section.
+
+Throughout the package, no index is out of range and no calculation overflows. Running out of memory
+or time isn't ruled out.
 
 The proofs about items are checked for lists of text, and for random numbers that come from any
 list. The package only ever swaps items, and never looks at them. To prove a rule for your own type,
@@ -169,10 +181,8 @@ use those proofs.
 ## What's checked at run time
 - That each random number is in range, and that a move or a list of items fits its record.
 - Three checks in the calculation of a distance, which would panic: that its numbers aren't too
-  large to hold, and that its two divisions can be done. The proof about the recommendation only
-  covers calls that return.
-- That the divisions for a fair deck, an average or a gap can be done, which would panic too. So the
-  proofs about audits only cover calls that return.
+  large to hold, and that its two divisions can be done.
+- That the divisions for a fair deck, an average or a gap can be done, which would panic too.
 
 ## What's only tested
 - The chance of each move, by trying every sequence of random numbers: cuts at every clumsiness on
