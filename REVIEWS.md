@@ -1,5 +1,70 @@
 # Reviews
 
+## 2027-01-08, at dc0e4bf: one bug
+I looked where the review below didn't, from other projects, with stet 20270105-b000e3838.
+
+### Bug: a program that shuffles with the package can't be released
+**Input.** In an empty folder, run `stet new . tool empty`, and add the package as README.md says.
+Put either of README.md's examples in src/main.stet, or just this, and run `stet release`:
+
+```stet
+import cards/shuffles
+
+fn main() {
+  Console.print("{shuffles.perform<Int>([:riffle(0)], [1, 2], _ => 0).items}")
+}
+```
+
+**The right answer** is a release in out/main. SPEC.md asks for a package that other programs
+import, and `stet release` is how they ship. README.md only warns about a caller that says
+`must not panic`, and these have no `must` line.
+
+**What it did.** Nothing was built:
+
+```text
+deps/cards.shuffles/records.stet:68:3: error: unproved: This call may not satisfy a `require`
+clause, and `must only panic explicitly` covers it. This is in package `cards/shuffles`. Its author
+needs to fix it.
+```
+
+- It happens to callers of `perform`, of `repeats_needed`, and of `plan` followed by `apply`. So it
+  also stops the demo once it's moved to another project, and the program with its own claims in
+  test/another_project.sh.
+- It's the same with `--fresh`, `--thorough` or `--lib js`, after `stet prove deps`, and with the
+  archive that `stet publish` writes. It's there at 0610535 too, before audits and weaves.
+- Nothing warns earlier. The caller's `stet check`, `stet prove` and `stet build` pass, and so does
+  the package's own `stet release`. No test releases a caller.
+- Small callers of `audit`, `fair_deck`, the distances, `plan` with `undo` or `survivors`, and
+  `apply` on a `Record.new` do release. So does one that picks its items by a plan's `order`.
+
+### For the owner to decide
+The three points in the review below are still open. These two follow your rules, but could mislead.
+
+4. **A deal between riffles hides their order from the five signs.** On 52 cards in 10,000 trials,
+   allowing just the margin, `[:riffle(0)]` needs 11 to 13 repeats over ten seeds. But
+   `[:riffle(0), :pile_deal(5, 0)]` needs 4 (5 for one seed), and is then "not caught". A neat deal
+   leaves nothing to chance, so four repeats can reach at most 2^208 orders, or one in 196,000 of
+   them all. An audit of 100,000 trials catches it. README.md says that an audit can't show
+   fairness, but not that so ordinary a routine gets through, or that comparing repeats favors it.
+5. **More repeats than are needed can be far worse.** On 52 cards in 10,000 trials with the seed 7,
+   `[:weave(:in, 2)]` meets a gap of 0.25 at 20 repeats. An audit of 21 has a gap of 0.63, and one
+   of 26 has 0.86, since 26 perfect in weaves reverse the deck. "Repeats needed: 20" reads as "20 or
+   more", and nothing says otherwise.
+
+### What held
+- JavaScript, Wasm, `stet build` and `--dev` gave the same output, byte for byte, for 1,000 seeds of
+  shuffles, audits, searches, distances, fair decks and saved data. The bug kept a release out of
+  that comparison.
+- A saved game was refused when cut short at any byte, in JSON and in bytes. With any one byte
+  changed, it was refused, or else replayed and undid with no panic or lost item. Clumps whose sum
+  would wrap around to the deck's size are refused.
+- 200 searches in tasks at once, with sources that wait, matched the same searches made in turn. A
+  source that itself shuffles, a deck of records, and a record's moves added to itself all worked.
+- A caller couldn't forge or decode a record, or edit a record or an audit.
+- Twenty ideal riffles were caught by luck in 3 of 6,200 audits.
+- Times stayed in proportion as I changed one argument: the riffles (up to 1,200), the piles (up to
+  a billion), the kind of step, and the repeats (up to 1,000).
+
 ## 2027-01-08, at af0b078: no bug found
 I called the package from other projects, and compared it with a separate model in exact fractions.
 Every answer matched, to the last bit. The model follows NOTES.md on slips (see 1 below).
