@@ -17,6 +17,13 @@ expect_output() {
   diff -u expected printed
 }
 
+# Releases src/main.stet, and expects the release to print what it did when it was run.
+expect_release() {
+  stet release < /dev/null
+  out/main < /dev/null > printed
+  diff -u expected printed
+}
+
 # Prints one of the README's fenced blocks, counting from 1.
 readme_block() {
   awk -v wanted="$1" '/^```/ { fences++; next } fences == 2 * wanted - 1' "$package/README.md"
@@ -31,15 +38,80 @@ A 2 3 4 5 6 7 8
 0.334
 7
 END
+expect_release
 
 echo "The README's audit prints what's shown below it."
 readme_block 2 > src/main.stet
 readme_block 3 | expect_output
+expect_release
 
 echo "The demo prints what it does inside the package."
 sed 's|^import shuffles|import cards/shuffles|' "$package/demo/main.stet" > src/main.stet
 (cd "$package" && stet run demo/main.stet) > demo_output
 expect_output < demo_output
+expect_release
+
+echo "A user can weave cards of their own type, and undo that."
+cat > src/main.stet <<'END'
+import cards/shuffles
+
+data Card { letter: Char }
+
+fn show(cards: [Card]) { Console.print(cards.map(card => "{card.letter}").join(" ")) }
+
+fn main() {
+  cards = "ABCDEF".char_list().map(letter => Card { letter })
+  shuffled = shuffles.perform([:weave(:out, 0)], cards, _ => 0)
+  show(shuffled.items)
+  show(shuffled.record.undo(shuffled.items))
+}
+END
+expect_output <<'END'
+A D B E C F
+A B C D E F
+END
+expect_release
+
+echo "A user can plan a weave, and then apply it."
+cat > src/main.stet <<'END'
+import cards/shuffles
+
+data Card { letter: Char }
+
+fn main() {
+  cards = "ABCDEF".char_list().map(letter => Card { letter })
+  record = shuffles.plan([:weave(:out, 0)], 6, _ => 0)
+  Console.print(record.apply(cards).map(card => "{card.letter}").join(" "))
+}
+END
+echo "A D B E C F" | expect_output
+expect_release
+
+echo "A user can replay a saved move."
+cat > src/main.stet <<'END'
+import json
+import cards/shuffles { Move, Record }
+
+fn main() {
+  var record = Record.new(5)
+  record.add(json.decode<Move>(`{"cut":2}`))
+  Console.print(record.apply<Text>(["A", "B", "C", "D", "E"]).join(" "))
+}
+END
+echo "C D E A B" | expect_output
+expect_release
+
+echo "A user can search for the repeats needed."
+cat > src/main.stet <<'END'
+import cards/shuffles
+
+fn main() {
+  repeats = shuffles.repeats_needed([:weave(:out, 0)], 52, 100, 0.25, 8, _ => 0)
+  Console.print("{repeats}".lines()[0])
+}
+END
+echo "Repeats needed: more than 8" | expect_output
+expect_release
 
 echo "A user can make, compare and print the package's values and failures."
 cat > src/main.stet <<'END'
