@@ -1,28 +1,9 @@
 #!/bin/sh
-# Adds the package to a new project, as a user would, and builds programs there. A file in tests/ or
-# demo/ is still part of this package, so it may do things that a user's can't.
+# Adds the package to a new project, as a user would, and releases programs there. A file in tests/
+# or demo/ is still part of this package, so it may do things that a user's can't.
 set -eu
 
-package=$PWD
-project=$(mktemp -d)
-trap 'rm -rf "$project"' EXIT
-cd "$project"
-stet new . tool empty > /dev/null
-stet add "$package" cards/shuffles
-
-# Runs src/main.stet, and expects it to print what's on standard input.
-expect_output() {
-  cat > expected
-  stet run src/main.stet < /dev/null > printed
-  diff -u expected printed
-}
-
-# Releases src/main.stet, and expects the release to print what it did when it was run.
-expect_release() {
-  stet release < /dev/null
-  out/main < /dev/null > printed
-  diff -u expected printed
-}
+. test/helpers/new_project.sh
 
 # Prints one of the README's fenced blocks, counting from 1.
 readme_block() {
@@ -38,18 +19,15 @@ A 2 3 4 5 6 7 8
 0.334
 7
 END
-expect_release
 
 echo "The README's audit prints what's shown below it."
 readme_block 2 > src/main.stet
 readme_block 3 | expect_output
-expect_release
 
 echo "The demo prints what it does inside the package."
 sed 's|^import shuffles|import cards/shuffles|' "$package/demo/main.stet" > src/main.stet
 (cd "$package" && stet run demo/main.stet) > demo_output
 expect_output < demo_output
-expect_release
 
 echo "A user can weave cards of their own type, and undo that."
 cat > src/main.stet <<'END'
@@ -70,7 +48,6 @@ expect_output <<'END'
 A D B E C F
 A B C D E F
 END
-expect_release
 
 echo "A user can plan a weave, and then apply it."
 cat > src/main.stet <<'END'
@@ -85,7 +62,6 @@ fn main() {
 }
 END
 echo "A D B E C F" | expect_output
-expect_release
 
 echo "A user can replay a saved move."
 cat > src/main.stet <<'END'
@@ -99,7 +75,6 @@ fn main() {
 }
 END
 echo "C D E A B" | expect_output
-expect_release
 
 echo "A user can search for the repeats needed."
 cat > src/main.stet <<'END'
@@ -111,7 +86,6 @@ fn main() {
 }
 END
 echo "Repeats needed: more than 8" | expect_output
-expect_release
 
 echo "A user can make, compare and print the package's values and failures."
 cat > src/main.stet <<'END'
