@@ -15,6 +15,9 @@ pub fn inverse(order: [Size]) -> List<Size> {
   proved require is_order(order)
   claim are_inverses(order, result)
 
+  // A user's release needs this to prove the guards in generic code, and only uses short claims.
+  claim result.size == order.size
+
   var places = List<Size>.filled(order.size, 0)
   for place, origin in order { places[origin] = place }
 
