@@ -26,40 +26,35 @@ pub fn inverse(order: [Size]) -> List<Size> {
 
 // Moves the item at each place `i` to `destinations[i]`. It only swaps, so the items needn't be
 // ones that can be copied. `sources` is the inverse of `destinations`.
-pub fn send_to<T>(edit items: [T], destinations: [Size], sources: [Size]) {
-  require items.size == destinations.size
+pub fn send_to<T>(edit items: [T], take destinations: List<Size>, take sources: List<Size>) {
+  require items.size == destinations.size, items.size == sources.size
   proved require are_inverses(destinations, sources)
   claim terminates
   claim is_permutation(items, old items)
-  claim every i in 0..items.size { identical(items[i], (old items)[sources[i]]) }
+  claim every i in 0..items.size { identical(items[i], (old items)[(old sources)[i]]) }
 
-  var pending = copy destinations
+  // Each place takes one swap at most, so a user's release can see that this ends.
   for place in 0..items.size {
-    invariant pending.size == items.size and pending.all_distinct(each => each)
+    invariant destinations.size == items.size and sources.size == items.size
+    invariant every i in 0..place { identical(items[i], (old items)[(old sources)[i]]) }
 
-    // An item and its destination are always swapped together.
-    invariant every i in 0..items.size {
-      pending[i] < items.size and identical(items[i], (old items)[sources[pending[i]]])
+    // From here down, both lists are kept true of where the items now are.
+    invariant every i in place..items.size {
+      place <= sources[i] < items.size
+        and destinations[sources[i]] == i
+        and identical(items[sources[i]], (old items)[(old sources)[i]])
     }
 
-    while pending[place] != place {
-      decreases range_list(0, pending.size).count(i => i != place and pending[i] != i)
-      invariant pending.size == items.size and pending.all_distinct(each => each)
-      invariant every i in 0..place { pending[i] == i }
-
-      destination = pending[place]
-      if destination >= items.size { panic("an order only names places that it has") }
-      spec before = pending
-      items.swap(place, destination)
-      pending.swap(place, destination)
-
-      // Each swap settles the item at `destination` for good.
-      proof count_differs_at(
-        range_list(0, pending.size),
-        destination,
-        i => i != place and before[i] != i,
-        i => i != place and pending[i] != i,
-      )
+    invariant every i in place..items.size {
+      place <= destinations[i] < items.size and sources[destinations[i]] == i
     }
+
+    source = sources[place]
+    if source == place { continue }
+    destination = destinations[place]
+    if max(source, destination) >= items.size { panic("an order only names places that it has") }
+    items.swap(place, source)
+    destinations[source] = destination
+    sources[destination] = source
   }
 }
