@@ -127,6 +127,28 @@ test "a routine that isn't caught isn't called fair" {
     """)
 }
 
+test "an unshuffled deck doesn't seem to pass in four trials or fewer" {
+  four = audit([], 52, 4, no_number)
+  expect not four.is_caught()
+  expect "{four}".ends_with("""
+    Margin for luck: 1.000 in 4 trials
+    Verdict: too few trials to catch anything
+    """)
+
+  expect "{audit([], 52, 1, no_number)}".ends_with("Verdict: too few trials to catch anything")
+  expect "{audit([], 52, 5, no_number)}".ends_with("""
+    Margin for luck: 0.894 in 5 trials
+    Verdict: caught
+    """)
+}
+
+test "four trials are too few even if there are no gaps" {
+  four = audit([], 1, 4, no_number)
+  expect gaps(four) == List.filled(5, 0.0)
+  expect "{four}".ends_with("Verdict: too few trials to catch anything")
+  expect "{audit([], 1, 5, no_number)}".ends_with("Verdict: not caught by these five signs")
+}
+
 type SmallDeck = Int where 1 <= it <= 5
 type DeckSize = Int where 1 <= it <= 60
 type Trials = Int where 1 <= it <= 30

@@ -30,6 +30,12 @@ test "no repeats are needed if unshuffled decks meet the gap" {
   expect answer is :enough(0, found) and every_gap_is(0.5, found)
 }
 
+test "a search in four trials says that they're too few" {
+  printed = "{repeats_needed([:overhand(80)], 52, 4, 1.0, 10, no_number)}"
+  expect printed.starts_with("Repeats needed: 0\n")
+  expect printed.ends_with("Verdict: too few trials to catch anything")
+}
+
 test "an ideal riffle needs as many repeats as are recommended for that distance" {
   set_time_limit(120s)
   var rng = random.new(7)
