@@ -187,6 +187,38 @@ test "an audit finds what counting every order does" (
   expect found.worst() == expected.first_where(a => expected.all(b => a.gap >= b.gap))
 }
 
+type FewTrials = Int where 1 <= it <= 8
+
+// An unshuffled deck has the largest gap that there can be. So if that many trials don't catch it,
+// they can't catch anything.
+fn expect_an_honest_verdict(found: Audit, printed: Str) {
+  could_catch = audit([], 52, found.trials, no_number).is_caught()
+  verdict = printed.lines().last()
+  expect (verdict == "Verdict: too few trials to catch anything") == not could_catch
+  expect (verdict == "Verdict: caught") == found.is_caught()
+  expect (verdict == "Verdict: not caught by these five signs")
+    == (could_catch and not found.is_caught())
+}
+
+test "a routine only seems to pass in enough trials to catch an unshuffled deck" (
+  routine: List<Step>,
+  size: DeckSize,
+  trials: FewTrials,
+  seed: Int,
+) {
+  var rng = random.new(seed)
+  found = audit(routine, size, trials, n => rng.below(n))
+  expect_an_honest_verdict(found, "{found}")
+
+  // A search refuses a margin above 1.
+  if found.margin() <= 1.0 {
+    answer = shuffles.repeats_needed(routine, size, trials, found.margin(), 2, n => rng.below(n))
+    match answer {
+      :enough(_, last) | :not_enough(_, last) => expect_an_honest_verdict(last, "{answer}")
+    }
+  }
+}
+
 test "an audit of no items or no trials is refused before any number is asked for" {
   expect audit([:riffle(0)], 0, each(0, 8), no_number) fails :no_items
   expect audit([:riffle(0)], each(1, 52, 1 << 56), 0, no_number) fails :no_trials
