@@ -125,6 +125,9 @@ end, and the top place is 0.
 | `audit.margin()` | The margin for luck, which is 2 divided by the square root of the trials. |
 | `audit.is_caught()` | Whether the worst gap is above the margin. |
 
+The printed verdict is "caught" or "not caught by these five signs". But in four trials or fewer the
+margin is at least 1, so it's "too few trials to catch anything", and `is_caught()` is false.
+
 The gap is the largest difference, over all values, between the share of trials at or below that
 value and a fair deck's chance of that. Repeats that meet your gap are still caught if their worst
 gap is above the margin, so allow just the margin to find the first number that isn't caught.

@@ -58,6 +58,12 @@ pub fn Audit.margin(self) -> F64 { margin_for(@trials) }
 pub fn Audit.is_caught(self) -> Bool { @worst().gap > @margin() }
 
 // The verdict never says "fair", because an audit can't show that.
+fn Audit.verdict(self) -> Str {
+  // No gap is above 1.
+  if @margin() >= 1.0 { return "too few trials to catch anything" }
+  if @is_caught() { "caught" } else { "not caught by these five signs" }
+}
+
 pub Audit is Shown {
   fn text(self) -> Text {
     var rows: List<List<Text>> = [["Sign", "Average", "Fair deck", "Gap"]]
@@ -70,12 +76,11 @@ pub Audit is Shown {
       ])
     }
 
-    verdict = if @is_caught() { "caught" } else { "not caught by these five signs" }
     """
       {unicode.format_table(rows, [:left, :right, :right, :right]).trim_end()}
       Worst sign: {@worst().sign.title}
       Margin for luck: {@margin().to_fixed(3)} in {@trials.with_noun("trial", "trials")}
-      Verdict: {verdict}
+      Verdict: {@verdict()}
       """
   }
 }
