@@ -1,14 +1,5 @@
 # Notes
 
-## Open questions
-- **May a weave's slips change the order within a packet?** The weave is a kind of riffle, so rule 3
-  says no. But by the ticket's words, an item that slips twice in a row passes the next item of its
-  own packet: an out weave of A B C D E F at 100 would give D B E C F A, with A below B and C. The
-  ticket doesn't name rule 3, so the rule is kept. That second slip doesn't happen, and this weave
-  gives D A E B F C. None of the ticket's cases is affected, but on 52 cards about 11% of weaves at
-  clumsiness 5 are, and 83% at 20. If you want those slips, rule 3 and SPEC.md need an exception
-  for weaves, and a weave needs its own kind of move.
-
 ## Rules that must always hold
 1. A routine gives back exactly the items that I gave it, with none lost and none doubled.
 2. Reversing the record puts my items back in their original order.
@@ -34,7 +25,8 @@
   the top packet, and an in weave with the bottom one. In an odd deck, that one has the extra item.
 - Then each place of a weave but the last, from the top down, asks for one number below 100. If it's
   below the clumsiness, the item that's now there trades with the one below it, unless they're from
-  the same packet. A place asks even then. At 0 and at 100, none does.
+  the same packet. So an item that has just slipped doesn't slip again, but its place still asks.
+  At 0 and at 100, no place does.
 - A weave's move is a `:riffle`, which names the packet that each place was filled from.
 - Distances and recommendations are for ideal riffles alone, and don't apply to weaves.
 - A step that leaves nothing to chance uses no random numbers, and an ideal riffle uses one coin

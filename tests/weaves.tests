@@ -58,12 +58,23 @@ test "a weave at 100 slips without asking for a number" {
   expect woven(:weave(:in, 100), "AB", []) == "AB"
 }
 
-// See the open question in NOTES.md.
 test "an item doesn't slip past one from its own packet, though its place asks for a number" {
   expect woven(:weave(:out, 20), "ABCDEF", [0, 0, 99, 99, 99]) == "DABECF"
   expect woven(:weave(:out, 20), "ABCDEF", [0, 0, 0, 99, 99]) == "DAEBCF"
   expect woven(:weave(:out, 100), "ABCDEF", []) == "DAEBFC"
   expect woven(:weave(:in, 100), "ABCDE", []) == "ACBDE"
+}
+
+test "no item slips twice, however many places say that it should" {
+  var asked = 0
+  record = shuffles.plan([:weave(:out, 50)], 1000, _ => {
+    asked += 1
+    0
+  })
+
+  expect asked == 999
+  expect record.order
+    == List<Size>.filled_by(500, item => item).flat_map(item => [500 + item, item])
 }
 
 pub data Card { origin: Size, packet: Packet }
