@@ -66,7 +66,7 @@ weaves never mix a deck, however many you do. To judge a weave, use `audit` or `
 | `recommended_riffles(size, max_distance)` | The fewest ideal riffles that come within that distance. It fails for one outside 0 to 1, and for 0 if there are two or more items. |
 | `fair_deck(size)` | A deck with every order equally likely. `chances(sign)` lists its chance of each value from 0 to `size`, and `average(sign)` is that sign's average. It fails for no items. |
 | `audit(routine, size, trials, below)` | How that many shuffles compare with a fair deck. It fails for no items or no trials. |
-| `repeats_needed(routine, size, trials, max_gap, max_repeats, below)` | `:enough(repeats, audit)` for the first number of repeats whose worst gap is at most `max_gap`, or else `:not_enough(max_repeats, audit)`. It also fails for a gap outside 0 to 1, or below the margin for luck. |
+| `repeats_needed(routine, size, trials, max_gap, max_repeats, below)` | `:enough(repeats, audit)` for the first number of repeats whose worst gap is at most `max_gap`, or else `:not_enough(max_repeats, audit)`. More repeats may not meet it (see Audits). It also fails for a gap outside 0 to 1, or below the margin for luck. |
 
 A call that fails doesn't hand your items back. That only matters for a `unique` type, since other
 items are copied if you still use them. For unique ones, call `plan` and then `apply` in place of
@@ -129,8 +129,21 @@ The printed verdict is "caught" or "not caught by these five signs". But in four
 margin is at least 1, so it's "too few trials to catch anything", and `is_caught()` is false.
 
 The gap is the largest difference, over all values, between the share of trials at or below that
-value and a fair deck's chance of that. Repeats that meet your gap are still caught if their worst
-gap is above the margin, so allow just the margin to find the first number that isn't caught.
+value and a fair deck's chance of that.
+
+To find the repeats needed, **first choose the gap that you can accept, and then run enough trials
+for the margin to be below it.** That's more than 4 / gap², so more than 400 for a gap of 0.1.
+Repeats that meet your gap are still caught if their worst gap is above the margin. The examples
+here are on 52 cards, with the seed 7.
+- **Don't let the trials choose the gap.** If you allow just the margin, fewer trials can tell you
+  to shuffle less. `:overhand(80)` then needs 24 repeats in 100 trials, but 53 in 10,000.
+- **The answer is only the first number that meets the gap, and more repeats can be far worse.** In
+  10,000 trials, `:weave(:in, 2)` meets a gap of 0.25 at 20 repeats, but 21 have a gap above 0.6. So
+  audit the number that you mean to use.
+- **Needing fewer repeats doesn't show that one routine mixes better than another.** A neat deal,
+  at clumsiness 0, adds no chance, but it can hide leftover order from the five signs. In 10,000
+  trials, `[:riffle(0), :pile_deal(5, 0)]` is no longer caught after 4 repeats, where riffles alone
+  need 12. Yet those four repeats can reach at most one order in 196,000.
 
 10,000 trials of five steps take about 0.05 seconds on 52 cards, and 0.3 on 416. An audit's memory
 doesn't grow with its trials, but `repeats_needed` keeps a deck for each, at 8 bytes an item. Both
@@ -202,6 +215,7 @@ use those proofs.
   104, and the averages at 52 and 1,200.
 - An audit's averages, gaps and ties for the worst sign, against a plain model on up to 5 items, and
   a separate exact calculation on 52 and 416. Its margin, verdict and table, on examples.
+- The examples above of how the repeats needed can mislead.
 - That an audit and a search ask for just the numbers that their shuffles would, and which refusal
   comes first. Their times and memory were measured by hand.
 - That steps, moves, counts and findings read back from JSON and bytes as they were saved. One

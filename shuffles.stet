@@ -184,6 +184,9 @@ pub fn audit<E>(routine: [Step], size: Size, trials: Size, below: fn(Limit) -> I
 // Finds how often to repeat a routine: the first number from 0 to `max_repeats` whose audit has a
 // worst gap of at most `max_gap`. Each trial keeps its own deck. They all do the routine once, in
 // turn, and then all do it again, until the answer is found.
+//
+// More repeats can be far worse, so audit the number that you mean to use. Needing fewer repeats
+// doesn't show that one routine mixes better than another.
 pub fn repeats_needed<E>(
   routine: [Step],
   size: Size,
