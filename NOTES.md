@@ -1,5 +1,15 @@
 # Notes
 
+## Open questions
+- **Should a tiny deck's verdict also say when nothing could have been caught?** Rule 14 says so,
+  but the ticket's words and cases only give that verdict to four trials or fewer, and have one item
+  "not caught" in 5. I followed those. So these are still "not caught by these five signs" whatever
+  the routine: one item in 5 trials or more, two items in 5 to 16, and three items in 5. Four or
+  more items can be caught in 5 trials.
+- **Should the package take items that say `must finish`?** Rule 13 is for any type of item, but
+  `stet check` refuses these, since a call that fails drops its items. Taking them would mean
+  handing the items back in the failure, which changes `perform`, `apply` and `undo` for everyone.
+
 ## Rules that must always hold
 1. A routine gives back exactly the items that I gave it, with none lost and none doubled.
 2. Reversing the record puts my items back in their original order.
@@ -14,6 +24,11 @@
 10. A weave at clumsiness 0 is the perfect one, for any number of items.
 11. Undoing a routine that has weaves puts my items back in their original order.
 12. Routines and moves that I've already saved read back as they were, and give the same shuffles.
+13. A program that uses the package as README.md describes can be released, for any type of item,
+    and its release gives the same answers.
+14. An audit that couldn't have caught any routine says so in its verdict.
+15. A change to the package leaves the same random numbers giving the same shuffles, figures and
+    repeats, and no slower.
 
 ## Other rules
 - A cut of two or more items leaves at least one in each packet, and every allowed place is equally

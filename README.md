@@ -70,7 +70,8 @@ weaves never mix a deck, however many you do. To judge a weave, use `audit` or `
 
 A call that fails doesn't hand your items back. That only matters for a `unique` type, since other
 items are copied if you still use them. For unique ones, call `plan` and then `apply` in place of
-`perform`, and check their number against `record.order.size` before an `apply` or an `undo`.
+`perform`, and check their number against `record.order.size` before an `apply` or an `undo`. Items
+that say `must finish` can't be dropped at all, so `stet check` refuses to pass them to these calls.
 
 Steps, moves, counts and an audit's findings can be fields of your own `Json` or `Bytes` types. To
 keep a record, save its `moves`, and later `add` each of them to a `Record.new` of the same size.
@@ -127,6 +128,8 @@ end, and the top place is 0.
 
 The printed verdict is "caught" or "not caught by these five signs". But in four trials or fewer the
 margin is at least 1, so it's "too few trials to catch anything", and `is_caught()` is false.
+A tiny deck's gaps are smaller, so two items can't be caught in under 17 trials, or three in under
+6, though from 5 trials on the verdict is "not caught".
 
 The gap is the largest difference, over all values, between the share of trials at or below that
 value and a fair deck's chance of that.
@@ -224,3 +227,6 @@ use those proofs.
 - That another project can add the package, run the examples above and the demo, print moves and
   failures, undo a shuffle from saved moves, shuffle and restore a million items, and audit 416
   cards in 10,000 trials.
+- That each of those programs can be released, and prints the same as when it's run. So can one that
+  shuffles ten kinds of item and draws on six sources of numbers, even if it says
+  `must only panic explicitly` or `must terminate`.
