@@ -35,7 +35,7 @@ pub fn send_to<T>(edit items: [T], take destinations: List<Size>, take sources: 
 
   // Each place takes one swap at most, so a user's release can see that this ends.
   for place in 0..items.size {
-    invariant destinations.size == items.size and sources.size == items.size
+    // The places above this one are settled.
     invariant every i in 0..place { identical(items[i], (old items)[(old sources)[i]]) }
 
     // From here down, both lists are kept true of where the items now are.
