@@ -1,14 +1,11 @@
 import random
+import ./tests/helpers/numbers { Answers }
 
 // Chooses a move from exactly these random numbers.
 fn move_from(step: Step, size: Size, numbers: [Int]) -> Move {
-  var used = 0
-  move = step.choose_move(size, _ => {
-    used += 1
-    numbers[used - 1]
-  })
-
-  expect used == numbers.size
+  var answers = Answers(numbers)
+  move = step.choose_move(size, n => answers.below(n))
+  expect answers.are_all_used()
   move
 }
 

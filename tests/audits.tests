@@ -1,7 +1,7 @@
 import random
 import shuffles { Audit, BadRandomNumber, Sign, Step, audit }
 import ./by_counting
-import ./sources { Dice, OutOfTosses, Tosses, no_number }
+import ./helpers/numbers { Answers, Dice, OutOfAnswers, no_number }
 
 const every_three_tosses = "000001010011100101110111"
 
@@ -10,9 +10,9 @@ fn gaps(found: Audit) -> List<F64> { found.findings.map(finding => finding.gap) 
 fn averages(found: Audit) -> List<F64> { found.findings.map(finding => finding.average) }
 
 test "every riffle of three items is tallied once" {
-  var tosses = Tosses { digits: every_three_tosses }
-  found = audit([:riffle(0)], 3, 8, _ => tosses.next())
-  expect tosses.asked == 24
+  var tosses = Answers.of_digits(every_three_tosses)
+  found = audit([:riffle(0)], 3, 8, n => tosses.below(n))
+  expect tosses.used() == 24
   expect found.size == 3 and found.trials == 8
   expect found.finding(:neighbors).tally == [2, 2, 4, 0]
   expect found.finding(:swapped_neighbors).tally == [6, 2, 0, 0]
@@ -26,8 +26,8 @@ test "every riffle of three items is tallied once" {
 }
 
 test "the same gaps are caught in more trials" {
-  var tosses = Tosses { digits: every_three_tosses.repeat(5) }
-  found = audit([:riffle(0)], 3, 40, _ => tosses.next())
+  var tosses = Answers.of_digits(every_three_tosses.repeat(5))
+  found = audit([:riffle(0)], 3, 40, n => tosses.below(n))
   expect gaps(found) == [1.0 / 3.0, 0.25, 1.0 / 3.0, 7.0 / 24.0, 7.0 / 24.0]
   expect found.is_caught()
 }
@@ -100,8 +100,8 @@ test "a full deck's gaps and averages are right to the last digit" {
 
 test "shuffles that give every order once have no gaps" {
   // The overhand shuffle keeps the deck (00) or reverses it (99), and two cuts give each rotation.
-  var tosses = Tosses { digits: "0000" + "0001" + "0011" + "9900" + "9901" + "9911" }
-  found = audit([:overhand(5), :cut(100), :cut(100)], 3, 6, _ => tosses.next())
+  var tosses = Answers.of_digits("0000" + "0001" + "0011" + "9900" + "9901" + "9911")
+  found = audit([:overhand(5), :cut(100), :cut(100)], 3, 6, n => tosses.below(n))
   expect gaps(found) == List.filled(5, 0.0)
 }
 
@@ -159,7 +159,7 @@ test "an audit tallies the shuffles that the same numbers give" (
   trials: Trials,
   seed: Int,
 ) {
-  var dice = Dice { rng: random.new(seed) }, same_dice = Dice { rng: random.new(seed) }
+  var dice = Dice(seed), same_dice = Dice(seed)
   found = audit(routine, size, trials, n => dice.below(n))
   items = List<Size>.filled_by(size, place => place)
   decks =
@@ -225,8 +225,8 @@ test "an audit of no items or no trials is refused before any number is asked fo
 }
 
 test "a bad or failed random number fails an audit as it fails a shuffle" {
-  var bad = Tosses { digits: "000120111" }, short = Tosses { digits: "0001" }
-  expect audit([:riffle(0)], 3, 3, _ => bad.next()) fails BadRandomNumber { number: 2, limit: 2 }
-  expect bad.asked == 5
-  expect audit([:riffle(0)], 3, 3, _ => short.next()) fails OutOfTosses {}
+  var bad = Answers.of_digits("000120111"), short = Answers.of_digits("0001")
+  expect audit([:riffle(0)], 3, 3, n => bad.below(n)) fails BadRandomNumber { number: 2, limit: 2 }
+  expect bad.used() == 5
+  expect audit([:riffle(0)], 3, 3, n => short.below(n)) fails OutOfAnswers {}
 }

@@ -3,7 +3,7 @@
 
 import random
 import shuffles { ClumpSize, Clumsiness, Move, Packet, Step }
-import ./sources { Dice }
+import ./helpers/numbers { Dice }
 import ./weaves
 
 // A plain model of the hands, which decides about one item at a time.
@@ -61,14 +61,14 @@ fn clumps_by_hand(clumsiness: Clumsiness, size: Size, edit dice: Dice) -> List<C
 }
 
 fn expect_the_models_moves(routine: [Step], size: Size, seed: Int) {
-  var model = Dice { rng: random.new(seed) }
+  var model = Dice(seed)
   moves = routine.map(step => chosen_by_hand(step, size, edit model))
 
-  var planning = Dice { rng: random.new(seed) }
+  var planning = Dice(seed)
   expect shuffles.plan(routine, size, n => planning.below(n)).moves == moves
   expect planning.limits == model.limits
 
-  var performing = Dice { rng: random.new(seed) }
+  var performing = Dice(seed)
   items = List.filled(size, 'x')
   expect shuffles.perform(routine, items, n => performing.below(n)).record.moves == moves
   expect performing.limits == model.limits
@@ -104,13 +104,13 @@ test "at clumsiness 100 a deck that sticks together doesn't change" (items: List
 
 test "a number that's out of range is refused, wherever it comes in a routine" {
   routine: List<Step> = [:cut(100), :riffle(50), :overhand(50), :pile_deal(2, 50), :weave(:in, 50)]
-  var dice = Dice { rng: random.new(1) }
+  var dice = Dice(1)
   _ = shuffles.plan(routine, 5, n => dice.below(n))
 
   bad_turn = each(0..dice.limits.size)
   limit = dice.limits[bad_turn]
   number = each(-1, limit, Int.min_value(), Int.max_value())
-  var again = Dice { rng: random.new(1) }
+  var again = Dice(1)
   expect shuffles.perform<Int>(routine, [1, 2, 3, 4, 5], n => {
     fair = again.below(n)
     if again.limits.size > bad_turn { number } else { fair }

@@ -1,27 +1,27 @@
 import random
 import shuffles { Audit, BadRandomNumber, Repeats, Step, repeats_needed }
 import ./by_counting
-import ./sources { Dice, OutOfTosses, Tosses, no_number }
+import ./helpers/numbers { Answers, Dice, OutOfAnswers, no_number }
 
 // The first round leaves every pair alone, and each later one swaps every other pair.
-fn pair_tosses() -> Tosses { Tosses { digits: "0".repeat(128) + "1000".repeat(1000) } }
+fn pair_tosses() -> Answers { Answers.of_digits("0".repeat(128) + "1000".repeat(1000)) }
 
 fn every_gap_is(gap: F64, found: Audit) -> Bool { found.findings.all(each => each.gap == gap) }
 
 test "the search stops asking for numbers at the first repeat that meets the gap" {
   var tosses = pair_tosses()
-  answer = repeats_needed([:riffle(0)], 2, 64, 0.25, each(2, 100, 1 << 56), _ => tosses.next())
+  answer = repeats_needed([:riffle(0)], 2, 64, 0.25, each(2, 100, 1 << 56), n => tosses.below(n))
   expect answer is :enough(2, found) and every_gap_is(0.0, found)
-  expect tosses.asked == 256
+  expect tosses.used() == 256
   expect "{answer}".starts_with("Repeats needed: 2\nSign ")
 }
 
 test "too few repeats are reported, with the last audit" {
   var tosses = pair_tosses()
   most = each(0, 1)
-  answer = repeats_needed([:riffle(0)], 2, 64, 0.25, most, _ => tosses.next())
+  answer = repeats_needed([:riffle(0)], 2, 64, 0.25, most, n => tosses.below(n))
   expect answer is :not_enough(tried, found) and tried == most and every_gap_is(0.5, found)
-  expect tosses.asked == 128 * most
+  expect tosses.used() == 128 * most
   expect "{answer}".starts_with("Repeats needed: more than {most}\nSign ")
 }
 
@@ -59,7 +59,7 @@ type Trials = Int where 45 <= it <= 70
 
 // The model keeps each deck's whole record, and adds each round's moves to it.
 fn expect_the_models_answer(routine: [Step], size: Size, trials: Size, most: Size, seed: Int) {
-  var dice = Dice { rng: random.new(seed) }, same_dice = Dice { rng: random.new(seed) }
+  var dice = Dice(seed), same_dice = Dice(seed)
   answer = repeats_needed(routine, size, trials, 0.3, most, n => dice.below(n))
 
   var records = List.filled(trials, shuffles.Record.new(size))
@@ -122,12 +122,12 @@ test "an audit's own margin is an allowed gap" {
 }
 
 test "a bad or failed random number fails the search" {
-  var bad = Tosses { digits: "0".repeat(130) + "20" }, short = Tosses { digits: "0".repeat(130) }
-  expect repeats_needed([:riffle(0)], 2, 64, 0.25, 9, _ => bad.next()) fails BadRandomNumber {
+  var bad = Answers.of_digits("0".repeat(130) + "20"), short = Answers.of_digits("0".repeat(130))
+  expect repeats_needed([:riffle(0)], 2, 64, 0.25, 9, n => bad.below(n)) fails BadRandomNumber {
     number: 2,
     limit: 2,
   }
 
-  expect bad.asked == 131
-  expect repeats_needed([:riffle(0)], 2, 64, 0.25, 9, _ => short.next()) fails OutOfTosses {}
+  expect bad.used() == 131
+  expect repeats_needed([:riffle(0)], 2, 64, 0.25, 9, n => short.below(n)) fails OutOfAnswers {}
 }

@@ -1,5 +1,6 @@
 import random
 import shuffles { Move, Step }
+import ./helpers/numbers { Answers, OutOfAnswers }
 
 // A plain model of the moves, which handles the cards as a person at a table would.
 fn by_hand(move: Move, take deck: List<u8>) -> List<u8> {
@@ -93,20 +94,11 @@ test "an empty routine, or a deck too small to shuffle, changes nothing" {
   expect shuffles.perform(routine, items, n => rng.below(n)).items == items
 }
 
-data OutOfTosses {}
-
 test "coin tosses can drive an ideal riffle, until they run out" {
-  var tosses = Deque<Int>()
-  for toss in [1, 0, 0, 1, 1] { tosses.push_back(toss) }
-
+  var tosses = Answers([1, 0, 0, 1, 1])
   cards: List<Text> = ["A", "2", "3", "4"]
-  shuffled = shuffles.perform([:riffle(0)], cards, _ => tosses.pop_front() else fail OutOfTosses {})
-  expect shuffled.items == ["3", "A", "2", "4"]
-  expect shuffles.perform(
-    [:riffle(0)],
-    cards,
-    _ => tosses.pop_front() else fail OutOfTosses {},
-  ) fails OutOfTosses {}
+  expect shuffles.perform([:riffle(0)], cards, n => tosses.below(n)).items == ["3", "A", "2", "4"]
+  expect shuffles.perform([:riffle(0)], cards, n => tosses.below(n)) fails OutOfAnswers {}
 }
 
 unique type Ticket { number: Int }

@@ -6,6 +6,7 @@ import codec
 import json { Json }
 import random
 import shuffles { Finding, Move, Record, Step, Survivors }
+import ./helpers/numbers { Answers }
 
 data Saved is Json, Bytes { routine: List<Step>, moves: List<Move>, survivors: Survivors }
 
@@ -42,8 +43,8 @@ test "a routine and moves that were saved earlier read back, and give the same s
 }
 
 test "a routine of weaves and a weave's moves read back as they were saved" {
-  var numbers: List<Int> = [50, 19, 20, 0, 99]
-  moves = shuffles.plan([:weave(:out, 20)], 6, _ => numbers.remove(0)).moves
+  var answers = Answers([50, 19, 20, 0, 99])
+  moves = shuffles.plan([:weave(:out, 20)], 6, n => answers.below(n)).moves
   game = Game { routine: [:weave(:out, 5), :cut(40), :weave(:in, 0)], moves }
 
   read_back =

@@ -1,15 +1,11 @@
 import shuffles { BadRandomNumber, Packet, Step, WeaveKind }
-import ./sources { no_number }
+import ./helpers/numbers { Answers, no_number }
 
 // Weaves the letters with exactly these random numbers, which each have to be asked for below 100.
 fn woven(step: Step, letters: Str, numbers: [Int]) -> Text {
-  var limits = List<Int>()
-  shuffled = shuffles.perform([step], letters.char_list(), limit => {
-    limits.push(limit)
-    numbers[limits.size - 1]
-  })
-
-  expect limits == List.filled(numbers.size, 100)
+  var answers = Answers(numbers)
+  shuffled = shuffles.perform([step], letters.char_list(), n => answers.below(n))
+  expect answers.limits == List.filled(numbers.size, 100)
   expect shuffled.record.undo(shuffled.items) == letters.char_list()
   shuffled.items.map(letter => "{letter}").join("")
 }
@@ -66,13 +62,9 @@ test "an item doesn't slip past one from its own packet, though its place asks f
 }
 
 test "no item slips twice, however many places say that it should" {
-  var asked = 0
-  record = shuffles.plan([:weave(:out, 50)], 1000, _ => {
-    asked += 1
-    0
-  })
-
-  expect asked == 999
+  var zeros = Answers(List.filled(999, 0))
+  record = shuffles.plan([:weave(:out, 50)], 1000, n => zeros.below(n))
+  expect zeros.are_all_used()
   expect record.order
     == List<Size>.filled_by(500, item => item).flat_map(item => [500 + item, item])
 }
@@ -105,9 +97,9 @@ test "every set of slips in a small deck gives the order that it does by hand" {
   size = each(1..=10)
   for bits in 0..1 << (size - 1) {
     slips = List.filled_by(size - 1, place => ((bits >> place) & 1) == 1)
-    var numbers = slips.reversed().map(does_slip => if does_slip { 29 } else { 30 })
-    record = shuffles.plan([:weave(kind, 30)], size, _ => numbers.pop() else panic("too many"))
-    expect numbers.is_empty()
+    var answers = Answers(slips.map(does_slip => if does_slip { 29 } else { 30 }))
+    record = shuffles.plan([:weave(kind, 30)], size, n => answers.below(n))
+    expect answers.are_all_used()
     expect record.order == by_hand(kind, size, slips).map(card => card.origin)
   }
 }
