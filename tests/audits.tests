@@ -1,6 +1,6 @@
 import random
 import shuffles { Audit, BadRandomNumber, Sign, Step, audit }
-import ./by_counting
+import ./helpers/by_counting
 import ./helpers/numbers { Answers, Dice, OutOfAnswers, no_number }
 
 const every_three_tosses = "000001010011100101110111"

@@ -2,6 +2,7 @@
 // given, so their chances are exact, and they don't depend on which number means what.
 
 import shuffles { Clumsiness, Move, Packet, Step }
+import ./helpers/by_hand
 
 // A fraction in its lowest terms.
 data Chance { times: Int, out_of: Int }
@@ -54,15 +55,8 @@ test "a neat cut falls in the middle, or on either side of the middle item" {
 test "every allowed place of a cut is equally likely" {
   size = each(2, 3, 4, 5, 6, 7, 12, 13, 52, 53, 203)
   for clumsiness in 0..=100 {
-    // The way from the middle ends where a packet has one item.
-    half = size / 2
-    var allowed = List<Size>()
-    for place in 1..size {
-      missed_by = half - min(place, size - place)
-      if 100 * missed_by <= clumsiness * (half - 1) { allowed.push(place) }
-    }
-
-    expect chances(:cut(clumsiness), size) == equally_likely_cuts(allowed)
+    expect chances(:cut(clumsiness), size)
+      == equally_likely_cuts(by_hand.allowed_cuts(clumsiness, size))
   }
 }
 

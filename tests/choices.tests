@@ -2,67 +2,13 @@
 // again, so this also fixes which numbers are asked for, in what order, and what each one means.
 
 import random
-import shuffles { ClumpSize, Clumsiness, Move, Packet, Step }
+import shuffles { Step }
+import ./helpers/by_hand
 import ./helpers/numbers { Dice }
-import ./weaves
-
-// A plain model of the hands, which decides about one item at a time.
-fn chosen_by_hand(step: Step, size: Size, edit dice: Dice) -> Move {
-  match step {
-    :cut(clumsiness) => {
-      var places = List<Size>()
-      for place in 1..size {
-        missed_by = size / 2 - min(place, size - place)
-        if 100 * missed_by <= clumsiness * (size / 2 - 1) { places.push(place) }
-      }
-
-      :cut(if places.size > 1 { places[dice.below(places.size)] } else { places.first() else 0 })
-    }
-    :riffle(clumsiness) => {
-      var sources = List<Packet>()
-      for clump in clumps_by_hand(clumsiness, size, edit dice) {
-        packet = [Packet.top, :bottom][dice.below(2)]
-        for _ in 0..clump { sources.push(packet) }
-      }
-
-      :riffle(sources)
-    }
-    :overhand(clumsiness) => :overhand(clumps_by_hand(clumsiness, size, edit dice))
-    :pile_deal(piles, clumsiness) => :pile_deal(piles, clumps_by_hand(clumsiness, size, edit dice))
-    :weave(kind, clumsiness) => {
-      slips = List.filled_by(max(size - 1, 0), _ => match clumsiness {
-        0 => false
-        100 => true
-        else => dice.below(100) < clumsiness
-      })
-
-      :riffle(weaves.by_hand(kind, size, slips).map(card => card.packet))
-    }
-  }
-}
-
-fn clumps_by_hand(clumsiness: Clumsiness, size: Size, edit dice: Dice) -> List<ClumpSize> {
-  var clumps = List<ClumpSize>(), held = 0
-  for left in reverse 0..size {
-    held += 1
-    next_sticks = left > 0 and match clumsiness {
-      0 => false
-      100 => true
-      else => dice.below(100) < clumsiness
-    }
-
-    if not next_sticks {
-      clumps.push(held)
-      held = 0
-    }
-  }
-
-  clumps
-}
 
 fn expect_the_models_moves(routine: [Step], size: Size, seed: Int) {
   var model = Dice(seed)
-  moves = routine.map(step => chosen_by_hand(step, size, edit model))
+  moves = routine.map(step => by_hand.choose_move(step, size, edit model))
 
   var planning = Dice(seed)
   expect shuffles.plan(routine, size, n => planning.below(n)).moves == moves

@@ -1,6 +1,6 @@
 import big { Integer }
 import shuffles { Sign, fair_deck }
-import ./by_counting
+import ./helpers/by_counting
 
 fn in_24(counts: [Int]) -> List<F64> { counts.map(count => F64(count) / 24.0) }
 

@@ -1,6 +1,6 @@
 import random
 import shuffles { Audit, BadRandomNumber, Repeats, Step, repeats_needed }
-import ./by_counting
+import ./helpers/by_counting
 import ./helpers/numbers { Answers, Dice, OutOfAnswers, no_number }
 
 // The first round leaves every pair alone, and each later one swaps every other pair.

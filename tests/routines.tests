@@ -1,43 +1,7 @@
 import random
-import shuffles { Move, Step }
+import shuffles { Step }
+import ./helpers/by_hand
 import ./helpers/numbers { Answers, OutOfAnswers }
-
-// A plain model of the moves, which handles the cards as a person at a table would.
-fn by_hand(move: Move, take deck: List<u8>) -> List<u8> {
-  match move {
-    :cut(count) => {
-      for _ in 0..count { deck.push(deck.remove(0)) }
-      deck
-    }
-    :riffle(sources) => {
-      // The cards fall from the bottom of each packet.
-      var bottom = deck.split_off(sources.count(source => source == :top)), fallen = List<u8>()
-      for source in sources.reversed() {
-        card = if source == :top { deck.pop() } else { bottom.pop() }
-        fallen.insert(0, card else panic("that packet is empty"))
-      }
-
-      fallen
-    }
-    :overhand(clumps) => {
-      var other_hand = List<u8>()
-      for clump in clumps {
-        for depth in 0..clump { other_hand.insert(depth, deck.remove(0)) }
-      }
-
-      other_hand
-    }
-    :pile_deal(pile_count, clumps) => {
-      var piles = Map<Int, List<u8>>(), pile = 0
-      for clump in clumps {
-        for depth in 0..clump { piles.get_or_insert(pile, []).insert(depth, deck.remove(0)) }
-        pile = if pile + 1 == pile_count { 0 } else { pile + 1 }
-      }
-
-      piles.values().flat_map(cards => cards)
-    }
-  }
-}
 
 test "making the recorded moves by hand gives the same deck" (
   routine: List<Step>,
@@ -49,7 +13,7 @@ test "making the recorded moves by hand gives the same deck" (
   expect shuffled.record.moves.size == routine.size
 
   var deck = copy cards
-  for move in shuffled.record.moves { deck = by_hand(move, deck) }
+  for move in shuffled.record.moves { deck = by_hand.make_move(move, deck) }
   expect shuffled.items == deck
 }
 

@@ -1,5 +1,6 @@
 import random
 import shuffles { Clumsiness, Move, Record, Step, Survivors }
+import ./helpers/by_counting
 
 fn survivors_after(size: Size, moves: [Move]) -> Survivors {
   var record = Record.new(size)
@@ -58,45 +59,13 @@ test "fewer than two items have no runs or neighbors" {
   }
 }
 
-// A plain model, which searches the shuffled deck for pieces of the original one.
-fn counted_by_eye(original: [u8], deck: [u8]) -> Survivors {
-  var neighbors = 0, swapped_neighbors = 0, runs = List<Size>()
-  for start in 0..original.size {
-    for end in start + 2..=original.size {
-      piece = original[start..end]
-      if piece.size == 2 and deck.contains(piece) { neighbors += 1 }
-      if piece.size == 2 and deck.contains(piece.reversed()) { swapped_neighbors += 1 }
-
-      extends_up = start > 0 and deck.contains(original[start - 1..end])
-      extends_down = end < original.size and deck.contains(original[start..end + 1])
-      if deck.contains(piece) and not extends_up and not extends_down { runs.push(piece.size) }
-    }
-  }
-
-  var passes = 0, picked = 0
-  while picked < original.size {
-    passes += 1
-    for card in deck {
-      if original.get(picked) == card { picked += 1 }
-    }
-  }
-
-  Survivors {
-    neighbors,
-    swapped_neighbors,
-    runs: runs.size,
-    longest_run: runs.max() else 0,
-    rising_sequences: passes,
-  }
-}
-
 type DeckSize = Int where 0 <= it <= 60
 
 test "the counts match a search of the deck" (routine: List<Step>, size: DeckSize, seed: Int) {
   var rng = random.new(seed)
   original = List<u8>.filled_by(size, place => u8(200 - place))
   shuffled = shuffles.perform(routine, original, n => rng.below(n))
-  expect shuffled.record.survivors() == counted_by_eye(original, shuffled.items)
+  expect shuffled.record.survivors() == by_counting.survivors_of(original, shuffled.items)
 }
 
 test "a riffle at most doubles the rising sequences" (clumsiness: Clumsiness, seed: Int) {

@@ -1,4 +1,5 @@
-import shuffles { BadRandomNumber, Packet, Step, WeaveKind }
+import shuffles { BadRandomNumber, Step, WeaveKind }
+import ./helpers/by_hand
 import ./helpers/numbers { Answers, no_number }
 
 // Weaves the letters with exactly these random numbers, which each have to be asked for below 100.
@@ -69,29 +70,6 @@ test "no item slips twice, however many places say that it should" {
     == List<Size>.filled_by(500, item => item).flat_map(item => [500 + item, item])
 }
 
-pub data Card { origin: Size, packet: Packet }
-
-// A plain model, which moves the cards themselves. `slips` has an answer for each place but the
-// last.
-pub fn by_hand(kind: WeaveKind, size: Size, slips: [Bool]) -> List<Card> {
-  top_size = if kind == :out { size - size / 2 } else { size / 2 }
-  var top = List<Card>(), bottom = List<Card>()
-  for origin in 0..top_size { top.push(Card { origin, packet: :top }) }
-  for origin in top_size..size { bottom.push(Card { origin, packet: :bottom }) }
-
-  var deck = List<Card>(), is_tops_turn = kind == :out
-  while deck.size < size {
-    deck.push(if is_tops_turn { top.remove(0) } else { bottom.remove(0) })
-    is_tops_turn = not is_tops_turn
-  }
-
-  for place, does_slip in slips {
-    if does_slip and deck[place].packet != deck[place + 1].packet { deck.swap(place, place + 1) }
-  }
-
-  deck
-}
-
 test "every set of slips in a small deck gives the order that it does by hand" {
   kind = each(WeaveKind.all)
   size = each(1..=10)
@@ -100,6 +78,6 @@ test "every set of slips in a small deck gives the order that it does by hand" {
     var answers = Answers(slips.map(does_slip => if does_slip { 29 } else { 30 }))
     record = shuffles.plan([:weave(kind, 30)], size, n => answers.below(n))
     expect answers.are_all_used()
-    expect record.order == by_hand(kind, size, slips).map(card => card.origin)
+    expect record.order == by_hand.weave(kind, size, slips).map(card => card.origin)
   }
 }

@@ -1,6 +1,31 @@
-// A plain model of the five signs and a fair deck, which shares no code with the package.
+// A plain model of the survivors, the signs and a fair deck. It shares no code with the package.
 
-import shuffles { Finding, Sign }
+import shuffles { Finding, Sign, Survivors }
+
+// Searches the shuffled deck for pieces of the original one, whose cards all have to differ.
+pub fn survivors_of(original: [u8], deck: [u8]) -> Survivors {
+  var neighbors = 0, swapped_neighbors = 0, runs = List<Size>()
+  for start in 0..original.size {
+    for end in start + 2..=original.size {
+      piece = original[start..end]
+      if piece.size == 2 and deck.contains(piece) { neighbors += 1 }
+      if piece.size == 2 and deck.contains(piece.reversed()) { swapped_neighbors += 1 }
+
+      extends_up = start > 0 and deck.contains(original[start - 1..end])
+      extends_down = end < original.size and deck.contains(original[start..end + 1])
+      if deck.contains(piece) and not extends_up and not extends_down { runs.push(piece.size) }
+    }
+  }
+
+  order: List<Size> = deck.map(card => original.find(card) else panic("the card was in the deck"))
+  Survivors {
+    neighbors,
+    swapped_neighbors,
+    runs: runs.size,
+    longest_run: runs.max() else 0,
+    rising_sequences: passes_to_pick_out(order),
+  }
+}
 
 // `deck[place]` is the place that the item had at first.
 pub fn value_of(sign: Sign, deck: [Size]) -> Size {
