@@ -1,7 +1,9 @@
 // The examples that README.md gives of how a search for the repeats needed can mislead.
 
+import big { Integer }
 import random
 import shuffles { Step }
+import ./helpers/exact { factorial }
 
 // The repeats that 52 cards need, with the seed 7.
 fn needed(routine: [Step], trials: Size, max_gap: F64) -> Size? {
@@ -33,7 +35,6 @@ test "a neat deal hides the order that riffles leave" {
   expect needed([:riffle(0)], 10_000, 0.02) == 12
 
   // Each riffle is one coin toss for each card, and the deals ask for no numbers.
-  var orders = 1.0
-  for cards in 1..=52 { orders *= F64(cards) }
-  expect (orders / F64(2).powi(4 * 52) / 1000.0).floor() == 196.0
+  one_in = factorial(52).divide_to_float(Integer.from_int(2).pow(4 * 52))
+  expect one_in is some(orders) and (orders / 1000.0).floor() == 196.0
 }

@@ -2,6 +2,7 @@ import random
 import shuffles { Audit, BadRandomNumber, Sign, Step, audit }
 import ./helpers/by_counting
 import ./helpers/numbers { Answers, Dice, OutOfAnswers, no_number }
+import ./helpers/sizes { AuditedSize, CountableSize }
 
 const every_three_tosses = "000001010011100101110111"
 
@@ -149,13 +150,11 @@ test "four trials are too few even if there are no gaps" {
   expect "{audit([], 1, 5, no_number)}".ends_with("Verdict: not caught by these five signs")
 }
 
-type SmallDeck = Int where 1 <= it <= 5
-type DeckSize = Int where 1 <= it <= 60
 type Trials = Int where 1 <= it <= 30
 
 test "an audit tallies the shuffles that the same numbers give" (
   routine: List<Step>,
-  size: DeckSize,
+  size: AuditedSize,
   trials: Trials,
   seed: Int,
 ) {
@@ -174,7 +173,7 @@ test "an audit tallies the shuffles that the same numbers give" (
 
 test "an audit finds what counting every order does" (
   routine: List<Step>,
-  size: SmallDeck,
+  size: CountableSize,
   trials: Trials,
   seed: Int,
 ) {
@@ -202,7 +201,7 @@ fn expect_an_honest_verdict(found: Audit, printed: Str) {
 
 test "a routine only seems to pass in enough trials to catch an unshuffled deck" (
   routine: List<Step>,
-  size: DeckSize,
+  size: AuditedSize,
   trials: FewTrials,
   seed: Int,
 ) {

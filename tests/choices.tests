@@ -5,6 +5,7 @@ import random
 import shuffles { Step }
 import ./helpers/by_hand
 import ./helpers/numbers { Dice }
+import ./helpers/sizes { DeckSize }
 
 fn expect_the_models_moves(routine: [Step], size: Size, seed: Int) {
   var model = Dice(seed)
@@ -19,8 +20,6 @@ fn expect_the_models_moves(routine: [Step], size: Size, seed: Int) {
   expect shuffles.perform(routine, items, n => performing.below(n)).record.moves == moves
   expect performing.limits == model.limits
 }
-
-type DeckSize = Int where 0 <= it <= 120
 
 test "each step is made with its own clumsiness" (routine: List<Step>, size: DeckSize, seed: Int) {
   expect_the_models_moves(routine, size, seed)

@@ -1,5 +1,7 @@
 import big { Integer }
 import shuffles { Step, riffle_distance }
+import ./helpers/exact { binomial, factorial, orders_by_sequences }
+import ./helpers/sizes { DeckSize }
 
 test "a deck of 52 has the distances that Bayer and Diaconis published" {
   distances = List.filled_by(10, at => riffle_distance(52, at + 1).to_fixed(3))
@@ -35,9 +37,7 @@ fn distance_by_trying_all(size: Size, riffles: Size) -> F64 {
     times_seen.increment(record.order)
   }
 
-  var orders = 1
-  for factor in 1..=size { orders *= factor }
-
+  orders = factorial(size).to_int() else panic("the deck is small")
   var differences = (orders - times_seen.size) * outcomes
   for _, times in times_seen { differences += (times * orders - outcomes).abs() }
   F64(differences) / F64(2 * orders * outcomes)
@@ -63,43 +63,23 @@ test "any number of riffles can be asked about" {
   expect riffle_distance(52, each(1199, 1200, 1 << 56)) == 0.0
 }
 
-type DeckSize = Int where 0 <= it <= 80
 type Riffles = Int where 0 <= it <= 80
 
 test "another riffle never leaves a deck further from uniform" (size: DeckSize, riffles: Riffles) {
   expect 0.0 <= riffle_distance(size, riffles + 1) <= riffle_distance(size, riffles) <= 1.0
 }
 
-// Returns the number of ways to choose `count` of `total` things.
-fn binomial(total: Integer, count: Size) -> Integer {
-  var ways = Integer.from_int(1)
-  for chosen in 0..count {
-    division = ways.mul(total.sub_int(chosen)).div_rem_floor(Integer.from_int(chosen + 1))
-    ways = (division else panic("the divisor isn't 0")).quotient
-  }
-
-  ways
-}
-
 // The paper's sum as it's written, with none of the package's shortcuts: it has the closed form of
 // the Eulerian numbers, a term for every number of rising sequences, and no limit on the riffles.
 fn distance_by_the_paper(size: Size, riffles: Size) -> F64 {
-  var orders = Integer.from_int(1)
-  for factor in 1..=size { orders = orders.mul_int(factor) }
-
+  orders = factorial(size)
+  alike = orders_by_sequences(size)
   packets = Integer.from_int(2).pow(riffles)
   outcomes = packets.pow(size)
   var differences = Integer.from_int(0)
   for sequences in 1..=size {
-    var alike = Integer.from_int(0)
-    for term in 0..sequences {
-      part =
-        binomial(Integer.from_int(size + 1), term).mul(Integer.from_int(sequences - term).pow(size))
-      alike = if term % 2 == 0 { alike.add(part) } else { alike.sub(part) }
-    }
-
     ways = binomial(packets.add_int(size - sequences), size)
-    differences = differences.add(alike.mul(ways.mul(orders).sub(outcomes).abs()))
+    differences = differences.add(alike[sequences].mul(ways.mul(orders).sub(outcomes).abs()))
   }
 
   differences.divide_to_float(orders.mul(outcomes).mul_int(2)) else panic("it's at most 1")

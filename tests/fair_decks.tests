@@ -1,6 +1,6 @@
-import big { Integer }
 import shuffles { Sign, fair_deck }
 import ./helpers/by_counting
+import ./helpers/exact { alternating_sum, binomials, factorial, orders_by_sequences }
 
 fn in_24(counts: [Int]) -> List<F64> { counts.map(count => F64(count) / 24.0) }
 
@@ -36,30 +36,6 @@ test "a fair deck's chances and averages are what counting every order gives" {
   }
 }
 
-// Returns row `last` of Pascal's triangle.
-fn binomials(last: Size) -> List<Integer> {
-  var row: List<Integer> = [Integer.from_int(1)]
-  for _ in 0..last {
-    row.push(Integer.from_int(0))
-    for at in reverse 1..row.size { row[at] = row[at].add(row[at - 1]) }
-  }
-
-  row
-}
-
-fn factorial(n: Size) -> Integer {
-  if n == 0 { Integer.from_int(1) } else { factorial(n - 1).mul_int(n) }
-}
-
-fn alternating_sum(terms: Size, term: fn(Size) -> Integer) -> Integer {
-  var sum = Integer.from_int(0)
-  for at in 0..terms {
-    sum = if at % 2 == 0 { sum.add(term(at)) } else { sum.sub(term(at)) }
-  }
-
-  sum
-}
-
 // The package uses recurrences, and these are the closed forms.
 test "larger decks have the chances that inclusion and exclusion give" {
   size = each(9, 21, 52, 104)
@@ -67,7 +43,6 @@ test "larger decks have the chances that inclusion and exclusion give" {
   neighbors = fair.chances(:neighbors)
   sequences = fair.chances(:rising_sequences)
   joints = binomials(size - 1)
-  weights = binomials(size + 1)
   for kept in 0..size {
     blocks = size - kept
     broken = binomials(blocks - 1)
@@ -75,8 +50,7 @@ test "larger decks have the chances that inclusion and exclusion give" {
     expect neighbors[kept] == count.divide_to_float(factorial(size))
   }
 
-  for value in 0..=size {
-    count = alternating_sum(value, at => weights[at].mul(Integer.from_int(value - at).pow(size)))
+  for value, count in orders_by_sequences(size) {
     expect sequences[value] == count.divide_to_float(factorial(size))
   }
 }

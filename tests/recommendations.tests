@@ -1,4 +1,5 @@
 import shuffles { recommended_riffles, riffle_distance }
+import ./helpers/sizes { DeckSize }
 
 test "seven riffles bring a deck of 52 within a half of uniform" {
   expect recommended_riffles(52, 0.5) == 7
@@ -33,8 +34,6 @@ test "a distance outside 0 to 1 is refused" {
   distance = each(-0.1, 5.0, F64.infinity(), 0.0 / 0.0)
   expect recommended_riffles(each(1, 52), distance) fails :out_of_range
 }
-
-type DeckSize = Int where 0 <= it <= 80
 
 test "the recommendation meets the distance, and no fewer riffles do" (size: DeckSize, part: u16) {
   max_distance = (F64(part) + 1.0) / 65536.0

@@ -2,6 +2,7 @@ import random
 import shuffles { Audit, BadRandomNumber, Repeats, Step, repeats_needed }
 import ./helpers/by_counting
 import ./helpers/numbers { Answers, Dice, OutOfAnswers, no_number }
+import ./helpers/sizes { CountableSize }
 
 // The first round leaves every pair alone, and each later one swaps every other pair.
 fn pair_tosses() -> Answers { Answers.of_digits("0".repeat(128) + "1000".repeat(1000)) }
@@ -53,7 +54,6 @@ test "twenty perfect weaves aren't enough" {
   expect repeats_needed([:weave(:out, 0)], 52, 100, 0.25, 20, no_number) is :not_enough(20, _)
 }
 
-type SmallDeck = Int where 1 <= it <= 5
 type FewRepeats = Int where 0 <= it <= 6
 type Trials = Int where 45 <= it <= 70
 
@@ -85,7 +85,7 @@ fn expect_the_models_answer(routine: [Step], size: Size, trials: Size, most: Siz
 
 test "the repeats meet the gap, and no fewer did on the same decks" (
   routine: List<Step>,
-  size: SmallDeck,
+  size: CountableSize,
   trials: Trials,
   most: FewRepeats,
   seed: Int,

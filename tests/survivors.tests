@@ -1,6 +1,7 @@
 import random
 import shuffles { Clumsiness, Move, Record, Step, Survivors }
 import ./helpers/by_counting
+import ./helpers/sizes { DeckSize }
 
 fn survivors_after(size: Size, moves: [Move]) -> Survivors {
   var record = Record.new(size)
@@ -58,8 +59,6 @@ test "fewer than two items have no runs or neighbors" {
     rising_sequences: size,
   }
 }
-
-type DeckSize = Int where 0 <= it <= 60
 
 test "the counts match a search of the deck" (routine: List<Step>, size: DeckSize, seed: Int) {
   var rng = random.new(seed)
