@@ -150,6 +150,18 @@ test "four trials are too few even if there are no gaps" {
   expect "{audit([], 1, 5, no_number)}".ends_with("Verdict: not caught by these five signs")
 }
 
+test "three items can't be caught in five trials, though four items can" {
+  in_five = audit([], 3, 5, no_number)
+  in_six = audit([], 3, 6, no_number)
+  expect in_five.worst().gap.to_fixed(3) == "0.833" and in_six.worst().gap.to_fixed(3) == "0.833"
+  expect "{in_five}".ends_with("Verdict: not caught by these five signs")
+  expect "{in_six}".ends_with("Verdict: caught")
+
+  four_items = audit([], 4, 5, no_number)
+  expect four_items.worst().gap.to_fixed(3) == "0.958"
+  expect "{four_items}".ends_with("Verdict: caught")
+}
+
 type Trials = Int where 1 <= it <= 30
 
 test "an audit tallies the shuffles that the same numbers give" (

@@ -31,6 +31,12 @@ test "no repeats are needed if unshuffled decks meet the gap" {
   expect answer is :enough(0, found) and every_gap_is(0.5, found)
 }
 
+test "a search can meet its gap and still be caught" {
+  printed = "{repeats_needed([:riffle(0)], 2, 64, 0.5, 10, no_number)}"
+  expect printed.starts_with("Repeats needed: 0\n")
+  expect printed.ends_with("Margin for luck: 0.250 in 64 trials\nVerdict: caught")
+}
+
 test "a search in four trials says that they're too few" {
   printed = "{repeats_needed([:overhand(80)], 52, 4, 1.0, 10, no_number)}"
   expect printed.starts_with("Repeats needed: 0\n")

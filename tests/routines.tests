@@ -1,7 +1,24 @@
 import random
-import shuffles { Step }
+import shuffles { Step, Survivors }
 import ./helpers/by_hand
 import ./helpers/numbers { Answers, OutOfAnswers }
+
+test "a routine of all five steps asks for its numbers in turn, and can be undone" {
+  routine: List<Step> = [:cut(100), :riffle(0), :overhand(50), :pile_deal(2, 0), :weave(:in, 30)]
+  var answers = Answers([2, 1, 0, 0, 1, 1, 0, 10, 70, 70, 49, 50, 99, 0, 99, 99, 29])
+  shuffled = shuffles.perform(routine, "ABCDEF".char_list(), n => answers.below(n))
+  expect answers.limits == List.filled(1, 5) + List.filled(6, 2) + List.filled(10, 100)
+  expect shuffled.items == "DEACFB".char_list()
+  expect shuffled.record.survivors() == Survivors {
+    neighbors: 1,
+    swapped_neighbors: 0,
+    runs: 1,
+    longest_run: 2,
+    rising_sequences: 3,
+  }
+
+  expect shuffled.record.undo(shuffled.items) == "ABCDEF".char_list()
+}
 
 test "making the recorded moves by hand gives the same deck" (
   routine: List<Step>,

@@ -6,7 +6,7 @@ import codec
 import json { Json }
 import random
 import shuffles { Finding, Move, Record, Step, Survivors }
-import ./helpers/numbers { Answers }
+import ./helpers/numbers { Answers, no_number }
 
 data Saved is Json, Bytes { routine: List<Step>, moves: List<Move>, survivors: Survivors }
 
@@ -60,4 +60,26 @@ test "an audit's findings print, and read back as they were saved" {
   expect "{report.findings[3]}" == "Top item's place: average 7.000, fair deck 25.500, gap 0.846"
   expect json.decode<Report>(json.encode(report)) == report
   expect bytes.try_decode<Report>(bytes.encode(report)) == report
+}
+
+test "a finding's JSON stays as it is" {
+  saved = `{"sign":"neighbors","tally":[0,16,0],"average":1,"fair_average":0.5,"gap":0.5}`
+  audit = shuffles.audit([], 2, 16, no_number)
+  expect json.encode(audit.worst()) == saved
+  expect json.decode<Finding>(saved) == audit.worst()
+}
+
+fn read_step(saved: Str) -> Step? {
+  game = try json.try_decode<Game>(`{"routine":[` + saved + `],"moves":[]}`)
+  game.routine[0]
+}
+
+test "a saved step that's out of range doesn't read back" {
+  expect read_step(each(`{"riffle":101}`, `{"weave":["out",-1]}`, `{"pile_deal":[0,5]}`)) is none
+  expect read_step(`{"weave":["out",100]}`) == :weave(:out, 100)
+}
+
+test "a saved move that's out of range doesn't read back" {
+  expect json.try_decode<Move>(each(`{"overhand":[2,0,1]}`, `{"cut":-1}`)) is none
+  expect json.try_decode<Move>(`{"overhand":[2,1]}`) == :overhand([2, 1])
 }

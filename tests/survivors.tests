@@ -1,6 +1,7 @@
 import random
 import shuffles { Clumsiness, Move, Record, Step, Survivors }
 import ./helpers/by_counting
+import ./helpers/numbers { no_number }
 import ./helpers/sizes { DeckSize }
 
 fn survivors_after(size: Size, moves: [Move]) -> Survivors {
@@ -36,6 +37,18 @@ test "a reversed deck has no runs, but all of its neighbors are swapped" {
     runs: 0,
     longest_run: 0,
     rising_sequences: 5,
+  }
+}
+
+test "equal items are told apart" {
+  shuffled = shuffles.perform([:overhand(0)], "AABB".char_list(), no_number)
+  expect shuffled.items == "BBAA".char_list()
+  expect shuffled.record.survivors() == Survivors {
+    neighbors: 0,
+    swapped_neighbors: 3,
+    runs: 0,
+    longest_run: 0,
+    rising_sequences: 4,
   }
 }
 
