@@ -193,7 +193,7 @@ or time isn't ruled out.
 
 The proofs about items are checked for lists of text, and for random numbers that come from any
 list. The package only ever swaps items, and never looks at them. To prove a rule for your own type,
-put a claim on a function that calls the package, as test/another_project.sh does. That works for
+put a claim on a function that calls the package, as test/own_items.sh does. That works for
 `claim never panics` too, but `must not panic` refuses a file that calls `perform`, since it can't
 use those proofs.
 
