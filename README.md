@@ -19,11 +19,18 @@ fn main() {
   shuffled = shuffles.perform(routine, cards, n => rng.below(n))
   Console.print(shuffled.items.join(" "))
   Console.print("Surviving neighbors: {shuffled.record.survivors().neighbors}")
-  Console.print(shuffled.record.undo(shuffled.items).join(" "))  // A 2 3 4 5 6 7 8
+  Console.print(shuffled.record.undo(shuffled.items).join(" "))
 
-  Console.print(shuffles.riffle_distance(52, 7).to_fixed(3))  // 0.334
-  Console.print("{shuffles.recommended_riffles(52, 0.5)}")  // 7
+  Console.print(shuffles.riffle_distance(52, 7).to_fixed(3))
+  Console.print("{shuffles.recommended_riffles(52, 0.5)}")
 }
+```
+```text
+5 2 6 7 3 8 4 A
+Surviving neighbors: 1
+A 2 3 4 5 6 7 8
+0.334
+7
 ```
 
 The first item is the top one. You supply the random numbers: the function is given `n`, and

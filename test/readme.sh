@@ -1,23 +1,20 @@
 #!/bin/sh
-# Each of README.md's examples prints what it's shown to.
+# Each `stet` block in README.md is a whole program, and prints the `text` block that follows it.
 set -eu
 
 . test/helpers/new_project.sh
 
-# Prints one of the README's fenced blocks, counting from 1.
-readme_block() {
-  awk -v wanted="$1" '/^```/ { fences++; next } fences == 2 * wanted - 1' "$package/README.md"
-}
+# An example's two files are named for the line where it begins.
+awk '
+  /^```stet$/ { example = "line_" NR; file = example ".program"; next }
+  /^```text$/ { file = example ".output"; next }
+  /^```/ { file = ""; next }
+  file { print > file }
+' "$package/README.md"
 
-readme_block 1 > src/main.stet
-expect_output <<'END'
-5 2 6 7 3 8 4 A
-Surviving neighbors: 1
-A 2 3 4 5 6 7 8
-0.334
-7
-END
-
-readme_block 2 > src/main.stet
-readme_block 3 > shown
-expect_output < shown
+for program in line_*.program; do
+  example=${program%.program}
+  echo "The example at README.md:${example#line_} prints what's shown below it."
+  cp "$program" src/main.stet
+  expect_output < "$example.output" || fail "It has no output below it."
+done
