@@ -24,6 +24,15 @@ fn print_shuffles() {
   Console.print("{routine} {shuffles.plan([:weave(:in, 0)], 3, _ => 0).moves}")
 }
 
+fn print_two_cuts() {
+  var record = Record.new(5)
+  record.add(:cut(2))
+  record.add(:cut(3))
+  left = record.survivors()
+  Console.print("{record.order} {left.runs} {left.longest_run} {record == Record.new(5)}")
+  Console.print("{Move.cut(5).fits(5)} {Move.cut(6).fits(5)}")
+}
+
 fn print_audits() {
   Console.print("{Sign.all} {shuffles.fair_deck(2).chances(:neighbors)}")
   Console.print("{shuffles.audit([], 2, 16, _ => 0).worst()}")
@@ -47,6 +56,7 @@ fn print_failures() {
 
 fn main() {
   print_shuffles()
+  print_two_cuts()
   print_audits()
   print_failures()
 }
@@ -57,6 +67,8 @@ Survivors { neighbors: 1, swapped_neighbors: 0, runs: 1, longest_run: 2, rising_
 true [9, 7, 8]
 riffle([top]) true
 [weave(out, 5), cut(40), weave(in, 0)] [riffle([bottom, top, bottom])]
+[0, 1, 2, 3, 4] 1 5 false
+true false
 [neighbors, swapped_neighbors, rising_sequences, top_item_place, bottom_item_place] [0.5, 0.5, 0]
 Neighbors: average 1.000, fair deck 0.500, gap 0.500
 Repeats needed: more than 8
