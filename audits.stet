@@ -87,23 +87,6 @@ pub Audit is Shown {
 
 pub fn margin_for(trials: Size) -> F64 { 2.0 / F64(trials).sqrt() }
 
-// How a search for the repeats needed ended. Each case has a number of repeats, and the audit of
-// the decks after that many.
-pub type Repeats =
-  // This is the first number whose worst gap is within the allowed one.
-  | enough(Size, Audit)
-  // No number up to this one, the most to try, was within it.
-  | not_enough(Size, Audit)
-
-pub Repeats is Shown {
-  fn text(self) -> Text {
-    match self {
-      :enough(repeats, audit) => "Repeats needed: {repeats}\n{audit}"
-      :not_enough(repeats, audit) => "Repeats needed: more than {repeats}\n{audit}"
-    }
-  }
-}
-
 // An audit that's under way. It keeps no decks, so it doesn't grow with its trials.
 pub type Tallies { pub readonly size: Size, pub readonly trials: Size, by_sign: List<List<Size>> }
   // Every trial is counted exactly once for each sign.
@@ -154,26 +137,6 @@ fn finding_for(sign: Sign, tally: [Size], trials: Size, fair: FairDeck) -> Findi
     fair_average: fair.average(sign),
     gap: fair.gap(sign, tally, trials),
   }
-}
-
-// Returns the audit of decks that are in these orders.
-pub fn audit_decks(decks: [List<Size>], fair: FairDeck) -> Audit {
-  proved require fair.size >= 1
-  proved require are_decks(decks, fair.size)
-  claim result.size == fair.size and result.counts(decks)
-
-  var tallies = Tallies.new(fair.size)
-  for at, deck in decks {
-    invariant tallies.size == fair.size and tallies.counts(decks[..at])
-
-    tallies.add(deck)
-  }
-
-  tallies.compared_with(fair)
-}
-
-pub spec fn are_decks(decks: [List<Size>], size: Int) -> Bool {
-  every deck in decks { deck.size == size and orders.is_order(deck) }
 }
 
 // Whether each sign's tally counts these decks, each exactly once and under its true value.

@@ -1,13 +1,19 @@
 // The imperfect shuffles that real hands produce, and measures of how much order they leave behind.
+//
+// Every call that users import is here, except `repeats_needed`, which is in repeats.stet. Each
+// type's methods are in the module that its alias below names.
 
 pub module
 
 must only panic explicitly
 
+part repeats
+
 import ./audits { Tallies }
 import ./distances { OrderCounts }
 import ./fair_decks
 import ./moves
+import ./orders
 import ./records
 import ./signs
 import ./steps
@@ -30,7 +36,6 @@ pub type Sign = signs.Sign
 pub type FairDeck = fair_decks.FairDeck
 pub type Audit = audits.Audit
 pub type Finding = audits.Finding
-pub type Repeats = audits.Repeats
 
 pub data Shuffled<T> { items: List<T>, record: Record }
 
@@ -86,6 +91,12 @@ pub fn plan<E>(routine: [Step], size: Size, below: fn(Limit) -> Int fails E) -> 
   }
 
   record
+}
+
+// Whether there's one move for each step, which its kind and its clumsiness allow.
+spec fn follows(routine: [Step], record: Record) -> Bool {
+  record.moves.size == routine.size
+    and every at, step in routine { step.allows(record.moves[at], record.order.size) }
 }
 
 // Returns how far `riffles` ideal riffles of `size` different items are from a uniform shuffle,
@@ -181,123 +192,5 @@ pub fn audit<E>(routine: [Step], size: Size, trials: Size, below: fn(Limit) -> I
   tallies.compared_with(FairDeck.new(size))
 }
 
-// Finds how often to repeat a routine: the first number from 0 to `max_repeats` whose audit has a
-// worst gap of at most `max_gap`. Each trial keeps its own deck. They all do the routine once, in
-// turn, and then all do it again, until the answer is found.
-//
-// More repeats can be far worse, so audit the number that you mean to use. Needing fewer repeats
-// doesn't show that one routine mixes better than another.
-pub fn repeats_needed<E>(
-  routine: [Step],
-  size: Size,
-  trials: Size,
-  max_gap: F64,
-  max_repeats: Size,
-  below: fn(Limit) -> Int fails E,
-) -> Repeats fails E | BadRandomNumber | Refusal {
-  claim if not can_search(size, trials, max_gap) { fails Refusal and plan never called }
-  claim before shuffle_each(given, _, repeated, _) {
-    repeated == routine and given == decks_after(shuffle_each.calls.size, size, trials)
-  }
-
-  claim if succeeds and result is :enough(repeats, found) {
-    repeats <= max_repeats
-      and found.worst().gap <= max_gap
-      and ends_search(found, repeats, size, trials, max_gap)
-  }
-
-  claim if succeeds and result is :not_enough(repeats, found) {
-    repeats == max_repeats
-      and not (found.worst().gap <= max_gap)
-      and ends_search(found, repeats, size, trials, max_gap)
-  }
-
-  if size == 0 { fail Refusal.no_items }
-  if trials == 0 { fail Refusal.no_trials }
-  if not (0.0 <= max_gap <= 1.0) { fail Refusal.gap_out_of_range }
-  if max_gap < audits.margin_for(trials) { fail Refusal.gap_below_margin }
-
-  fair = FairDeck.new(size)
-  var decks = List.filled(trials, Record.new(size).order), repeats = 0
-  loop {
-    decreases max_repeats - repeats
-    invariant audits.are_decks(decks, size)
-    invariant decks.size == trials and repeats <= max_repeats
-    invariant shuffle_each.calls.size == repeats and audits.audit_decks.calls.size == repeats
-    invariant decks == decks_after(repeats, size, trials)
-    invariant fell_short_before(repeats, size, trials, max_gap)
-
-    latest = audits.audit_decks(decks, fair)
-    if latest.worst().gap <= max_gap { return :enough(repeats, latest) }
-    if repeats == max_repeats { return :not_enough(repeats, latest) }
-    decks = shuffle_each(decks, size, routine, below)
-    repeats += 1
-  }
-}
-
-// Only the order of each deck is kept, since records would grow with every repeat.
-fn shuffle_each<E>(
-  take decks: List<List<Size>>,
-  size: Size,
-  routine: [Step],
-  below: fn(Limit) -> Int fails E,
-) -> List<List<Size>> fails E | BadRandomNumber {
-  proved require audits.are_decks(decks, size)
-  claim if succeeds { audits.are_decks(result, size) }
-
-  // Each deck is shuffled once, in turn.
-  claim before plan(planned, _, _) { planned == routine }
-  claim if succeeds {
-    result.size == old decks.size and plan.calls.size == result.size
-  }
-
-  claim if succeeds {
-    every at, deck in result {
-      plan.calls[at].result is some(record) and record.turns((old decks)[at], deck)
-    }
-  }
-
-  for edit deck in decks { deck = perform(routine, replace(edit deck, []), below).items }
-  decks
-}
-
 // The order that each call of `plan` has given so far.
 spec fn planned_orders() -> [List<Size>] { plan.calls.map(call => call.result?.order else []) }
-
-internal spec fn can_search(size: Size, trials: Size, max_gap: F64) -> Bool {
-  size > 0 and trials > 0 and 0.0 <= max_gap <= 1.0 and not (max_gap < audits.margin_for(trials))
-}
-
-// The decks of a search after this many repeats.
-spec fn decks_after(repeats: Int, size: Int, trials: Int) -> [List<Size>] {
-  if repeats == 0 {
-    range_list(0, trials).map(_ => range_list(0, size))
-  } else {
-    shuffle_each.calls[repeats - 1].result else []
-  }
-}
-
-// Whether the decks were audited after each smaller number of repeats, and didn't meet the gap.
-spec fn fell_short_before(repeats: Int, size: Int, trials: Int, max_gap: F64) -> Bool {
-  every fewer in 0..repeats {
-    audits.audit_decks.calls[fewer].result is some(earlier)
-      and earlier.counts(decks_after(fewer, size, trials))
-      and not (earlier.worst().gap <= max_gap)
-  }
-}
-
-// Whether the search stopped after this many repeats and no sooner, and this audit is of its decks.
-spec fn ends_search(found: Audit, repeats: Int, size: Int, trials: Int, max_gap: F64) -> Bool {
-  shuffle_each.calls.size == repeats
-    and audits.audit_decks.calls.size == repeats + 1
-    and fell_short_before(repeats, size, trials, max_gap)
-    and found.size == size
-    and found.trials == trials
-    and found.counts(decks_after(repeats, size, trials))
-}
-
-// Whether there's one move for each step, which its kind and its clumsiness allow.
-spec fn follows(routine: [Step], record: Record) -> Bool {
-  record.moves.size == routine.size
-    and every at, step in routine { step.allows(record.moves[at], record.order.size) }
-}

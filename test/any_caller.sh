@@ -83,12 +83,16 @@ fn main() {
 }
 END
 
-echo "The program makes every generic call that a user can."
-{
-  sed -n 's/^pub fn \([a-z_]*\)<.*/shuffles.\1/p' "$package/shuffles.stet"
+generic_calls() {
+  for file in $(cd "$package" && grep -lE '^(pub module|part of shuffles)$' *.stet); do
+    sed -n 's/^pub fn \([a-z_]*\)<.*/shuffles.\1/p' "$package/$file"
+  done
   sed -n 's/^pub fn [A-Za-z]*\(\.[a-z_]*\)<.*/\1/p' "$package"/*.stet
-} | while read -r call; do
-  grep -qF "$call" program || { echo "It doesn't call $call."; exit 1; }
+}
+
+for call in $(generic_calls); do
+  echo "The program calls $call."
+  grep -qF "$call" program || fail "It doesn't."
 done
 
 # A user's `must` line asks more of the package too. README.md only rules out `must not panic`.
