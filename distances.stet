@@ -6,69 +6,46 @@
 // integers, and rounded once at the end.
 
 import big { Integer }
+import ./order_counts { OrderCounts }
 
 // The distance is at most n^2 / 2^(k + 1), and n is at most 2^56. So after this many riffles it's
 // nearer to 0 than to any other F64.
 const riffles_that_round_to_zero = 1200
 
-// What the formula needs that depends only on the size of the deck.
-pub type OrderCounts {
-  size: Size,
-  // The number of orders, which is the factorial of the size.
-  pub readonly total: Integer,
-  // The Eulerian numbers: how many orders have 1 rising sequence, how many have 2, and so on.
-  pub readonly by_sequences: List<Integer>,
-}
-
-pub fn OrderCounts.new(size: Size) -> OrderCounts {
-  claim result.by_sequences.size == max(size, 1)
-
-  var counts: List<Integer> = [Integer.from_int(1)]
-  for items in 2..=size {
-    // Each row is made from the one for a deck of one item fewer, from its end so as to work in
-    // place.
-    counts.push(Integer.from_int(1))
-    for at in reverse 1..items - 1 {
-      counts[at] = counts[at].mul_int(at + 1).add(counts[at - 1].mul_int(items - at))
-    }
-  }
-
-  OrderCounts { size, total: rising_product(Integer.from_int(1), size), by_sequences: counts }
-}
-
 // Returns the total variation distance from uniform, as the nearest F64.
-pub fn OrderCounts.distance_after(self, riffles: Size) -> F64 {
+pub fn distance_after(counts: OrderCounts, riffles: Size) -> F64 {
   if riffles >= riffles_that_round_to_zero { return 0.0 }
 
-  // A weight is an order's probability times `uniform_weight * @total`. It falls as the rising
-  // sequences grow, and the distance adds up what the likelier orders have over their fair share.
+  // A weight is an order's probability times `uniform_weight * counts.total`. It falls as the
+  // rising sequences grow, and the distance adds up what the likelier orders have over their fair
+  // share.
   packets = Integer.from_int(1).shl(riffles)
   tosses =
-    Size.of(i128(riffles) * @size) else panic("the counts of such a deck don't fit in memory")
+    Size.of(i128(riffles) * counts.size) else panic("the counts of such a deck don't fit in memory")
   uniform_weight = Integer.from_int(1).shl(tosses)
-  var weight = rising_product(packets, @size), excess = Integer.from_int(0)
-  for at, count in @by_sequences {
+  var weight = rising_product(packets, counts.size), excess = Integer.from_int(0)
+  for at, count in counts.by_sequences {
     if weight.compare(uniform_weight) <= 0 { break }
     excess = excess.add(count.mul(weight.sub(uniform_weight)))
 
     // The next weight's product starts one factor lower, and so ends one factor lower.
     new_factor = packets.sub_int(at + 1)
-    division = weight.mul(new_factor).div_rem_floor(new_factor.add_int(@size))
+    division = weight.mul(new_factor).div_rem_floor(new_factor.add_int(counts.size))
       else panic("a factor of a positive weight isn't 0")
     weight = division.quotient
   }
 
-  excess.divide_to_float(@total.shl(tosses)) else panic("a distance is at most 1")
+  excess.divide_to_float(counts.total.shl(tosses)) else panic("a distance is at most 1")
 }
 
 // Returns the smallest number of riffles whose distance is at most `max_distance`.
-pub fn OrderCounts.fewest_riffles(self, max_distance: F64) -> Size {
+pub fn fewest_riffles(counts: OrderCounts, max_distance: F64) -> Size {
   proved require max_distance >= 0.0
-  claim @distance_after(result) <= max_distance
-  claim every fewer in 0..result { not (@distance_after(fewer) <= max_distance) }
+  claim distance_after(counts, result) <= max_distance
+  claim every fewer in 0..result { not (distance_after(counts, fewer) <= max_distance) }
 
   for riffles in 0..riffles_that_round_to_zero {
-    if @distance_after(riffles) <= max_distance { return riffles }
+    if distance_after(counts, riffles) <= max_distance { return riffles }
   }
 
   riffles_that_round_to_zero

@@ -2,7 +2,7 @@
 // counted in exact integers, and each answer is rounded once at the end.
 
 import big { Integer }
-import ./distances { OrderCounts }
+import ./order_counts { OrderCounts }
 import ./signs { Sign }
 
 // Each list says how many orders have each value, from 0 to the size.

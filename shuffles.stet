@@ -10,9 +10,10 @@ must only panic explicitly
 part repeats
 
 import ./audits { Tallies }
-import ./distances { OrderCounts }
+import ./distances
 import ./fair_decks
 import ./moves
+import ./order_counts { OrderCounts }
 import ./orders
 import ./records
 import ./signs
@@ -104,7 +105,7 @@ spec fn follows(routine: [Step], record: Record) -> Bool {
 // between the two. The result is the nearest F64 to the exact value. Its time grows with about the
 // cube of the size. It doesn't apply to weaves, so audit those.
 pub fn riffle_distance(size: Size, riffles: Size) -> F64 {
-  OrderCounts.new(size).distance_after(riffles)
+  distances.distance_after(OrderCounts.new(size), riffles)
 }
 
 pub type BadDistance =
@@ -134,7 +135,7 @@ pub fn recommended_riffles(size: Size, max_distance: F64) -> Size fails BadDista
 
   if not (0.0 <= max_distance <= 1.0) { fail :out_of_range }
   if max_distance == 0.0 and size >= 2 { fail :unreachable }
-  OrderCounts.new(size).fewest_riffles(max_distance)
+  distances.fewest_riffles(OrderCounts.new(size), max_distance)
 }
 
 // Why a fair deck, an audit or a search for repeats was refused. No random number has been asked
