@@ -26,6 +26,9 @@ pub type Move =
   | pile_deal(PileCount, List<ClumpSize>)
 
 // Other packages can't print a variant that holds a list unless it says how.
+//
+// A user who saves moves has a copy of this block in their saved/. Any edit, even renaming
+// `sources` to `packets` as elsewhere, stops their release until they run `stet accept`.
 pub Move is Shown {
   fn text(self) -> Text {
     match self {
@@ -44,7 +47,7 @@ pub Move is Json, Bytes
 pub fn Move.fits(self, size: Size) -> Bool {
   match self {
     :cut(count) => count <= size
-    :riffle(sources) => sources.size == size
+    :riffle(packets) => packets.size == size
     :overhand(clumps) | :pile_deal(_, clumps) => clumps.sum(clump => i128(clump)) == size
   }
 }
@@ -55,36 +58,36 @@ internal fn Move.made_on(self, deck: [Size]) -> List<Size> {
   proved require @fits(deck.size)
   claim result == table_model.after_move<Int>(self, deck)
   claim is_permutation(result, deck)
-  claim if self is :riffle(sources) {
-    table_model.keeps_packets_in_order<Int>(deck, sources, result)
+  claim if self is :riffle(packets) {
+    table_model.keeps_packets_in_order<Int>(deck, packets, result)
   }
 
   match self {
     :cut(count) => deck[count..] + deck[..count]
-    :riffle(sources) => {
-      proof table_model.riffle_keeps_packets<Int>(deck, sources)
-      interleave(deck, sources)
+    :riffle(packets) => {
+      proof table_model.riffle_keeps_packets<Int>(deck, packets)
+      interleave(deck, packets)
     }
     :overhand(clumps) => deal(deck, 1, clumps)
     :pile_deal(pile_count, clumps) => deal(deck, pile_count, clumps)
   }
 }
 
-fn interleave(deck: [Size], sources: [Packet]) -> List<Size> {
-  proved require sources.size == deck.size
-  claim result == table_model.riffled<Int>(deck, sources)
+fn interleave(deck: [Size], packets: [Packet]) -> List<Size> {
+  proved require packets.size == deck.size
+  claim result == table_model.riffled<Int>(deck, packets)
   claim is_permutation(result, deck)
 
-  top_size = sources.count(source => source == :top)
+  top_size = packets.count(packet => packet == :top)
   var riffled = List<Size>(), next_top = 0, next_bottom = top_size
-  for at, source in sources {
-    invariant next_top == sources[..at].count(each => each == :top)
+  for at, packet in packets {
+    invariant next_top == packets[..at].count(each => each == :top)
     invariant next_bottom == top_size + at - next_top
     invariant riffled
-      == table_model.woven<Int>(deck[..next_top], deck[top_size..next_bottom], sources[..at])
+      == table_model.interleaved<Int>(deck[..next_top], deck[top_size..next_bottom], packets[..at])
     invariant is_permutation(riffled, deck[..next_top] + deck[top_size..next_bottom])
 
-    match source {
+    match packet {
       :top => {
         riffled.push(deck[next_top])
         next_top += 1

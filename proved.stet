@@ -46,8 +46,8 @@ pub fn riffle_once(
   take numbers: List<Int>,
 ) -> Shuffled<Text> {
   claim if succeeds {
-    result.record.moves is [:riffle(sources)]
-      and keeps_packets_in_order(items, sources, result.items)
+    result.record.moves is [:riffle(packets)]
+      and keeps_packets_in_order(items, packets, result.items)
   }
 
   shuffles.perform([:riffle(clumsiness)], items, _ => numbers.pop() else fail OutOfNumbers {})
@@ -62,9 +62,9 @@ pub fn weave_once(
   take numbers: List<Int>,
 ) -> Shuffled<Text> {
   claim if succeeds {
-    result.record.moves is [:riffle(sources)]
-      and sources.count(source => source == :top) == top_size(kind, items.size)
-      and keeps_packets_in_order(items, sources, result.items)
+    result.record.moves is [:riffle(packets)]
+      and packets.count(packet => packet == :top) == top_size(kind, items.size)
+      and keeps_packets_in_order(items, packets, result.items)
   }
 
   shuffles.perform([:weave(kind, clumsiness)], items, _ => numbers.pop() else fail OutOfNumbers {})
@@ -80,8 +80,8 @@ pub fn perfect_weave(kind: WeaveKind, items: List<Text>) -> List<Text> {
   }
 
   shuffled = shuffles.perform([:weave(kind, 0)], items, _ => fail OutOfNumbers {})
-  if shuffled.record.moves is [:riffle(sources)] {
-    proof table_model.alternating_places(items[..cut], items[cut..], sources, kind == :out)
+  if shuffled.record.moves is [:riffle(packets)] {
+    proof table_model.alternating_places(items[..cut], items[cut..], packets, kind == :out)
   }
 
   shuffled.items

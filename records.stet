@@ -42,8 +42,8 @@ pub fn Record.add(edit self, take move: Move) fails WrongSize {
     @moves == old @moves + [old move] and is_permutation(@order, old @order)
   }
 
-  claim if succeeds and old move is :riffle(sources) {
-    table_model.keeps_packets_in_order<Int>(old @order, sources, @order)
+  claim if succeeds and old move is :riffle(packets) {
+    table_model.keeps_packets_in_order<Int>(old @order, packets, @order)
   }
 
   if not move.fits(@order.size) { fail WrongSize { record_size: @order.size } }

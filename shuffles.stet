@@ -62,10 +62,10 @@ pub fn perform<T, E>(
   // Each riffle keeps both packets in order. After the last move, the deck is `result.items`.
   claim if succeeds {
     every at, move in result.record.moves {
-      if move is :riffle(sources) {
+      if move is :riffle(packets) {
         keeps_packets_in_order(
           after_moves(result.record.moves[..at], old items),
-          sources,
+          packets,
           after_moves(result.record.moves[..at + 1], old items),
         )
       }

@@ -54,14 +54,14 @@ internal fn Step.choose_move<E>(self, size: Size, below: fn(Limit) -> Int fails 
 pub spec fn Step.allows(self, move: Move, size: Int) -> Bool {
   match self {
     :cut(clumsiness) => move is :cut(count) and allows_cut(clumsiness, size, count)
-    :riffle(clumsiness) => move is :riffle(sources) and allows_packets(clumsiness, sources)
+    :riffle(clumsiness) => move is :riffle(packets) and allows_packets(clumsiness, packets)
     :overhand(clumsiness) => move is :overhand(clumps) and allows_clumps(clumsiness, clumps)
     :pile_deal(piles, clumsiness) => {
       move is :pile_deal(dealt_piles, clumps)
         and dealt_piles == piles
         and allows_clumps(clumsiness, clumps)
     }
-    :weave(kind, clumsiness) => move is :riffle(sources) and allows_weave(kind, clumsiness, sources)
+    :weave(kind, clumsiness) => move is :riffle(packets) and allows_weave(kind, clumsiness, packets)
   }
 }
 
@@ -71,8 +71,8 @@ pub spec fn allows_cut(clumsiness: Clumsiness, size: Int, count: Int) -> Bool {
   0 < count < size and 100 * missed_by <= clumsiness * (size / 2 - 1)
 }
 
-pub spec fn allows_packets(clumsiness: Clumsiness, sources: [Packet]) -> Bool {
-  clumsiness < 100 or every source in sources { source == sources[0] }
+pub spec fn allows_packets(clumsiness: Clumsiness, packets: [Packet]) -> Bool {
+  clumsiness < 100 or every packet in packets { packet == packets[0] }
 }
 
 pub spec fn allows_clumps(clumsiness: Clumsiness, clumps: [ClumpSize]) -> Bool {
@@ -84,10 +84,10 @@ pub spec fn allows_clumps(clumsiness: Clumsiness, clumps: [ClumpSize]) -> Bool {
 }
 
 // The cut is in the middle, and at 0 the packets take turns.
-pub spec fn allows_weave(kind: WeaveKind, clumsiness: Clumsiness, sources: [Packet]) -> Bool {
-  sources.count(source => source == :top) == top_size(kind, sources.size)
+pub spec fn allows_weave(kind: WeaveKind, clumsiness: Clumsiness, packets: [Packet]) -> Bool {
+  packets.count(packet => packet == :top) == top_size(kind, packets.size)
     and (clumsiness > 0
-      or every place, source in sources { (source == :top) == is_tops_turn(kind, place) })
+      or every place, packet in packets { (packet == :top) == is_tops_turn(kind, place) })
 }
 
 // How many items a weave cuts off the top. The packet that begins has any extra one.
@@ -116,12 +116,12 @@ fn choose_packets<E>(
 ) -> List<Packet> {
   claim if succeeds { result.size == size and allows_packets(clumsiness, result) }
 
-  var sources = List<Packet>()
+  var packets = List<Packet>()
   for clump in choose_clumps(size, clumsiness, below) {
-    sources.grow_by(clump, if draw(2, below) == 0 { :top } else { :bottom })
+    packets.grow_by(clump, if draw(2, below) == 0 { :top } else { :bottom })
   }
 
-  sources
+  packets
 }
 
 // A slip trades the packets that two places are filled from, and not the items. That's the same
@@ -138,12 +138,12 @@ fn choose_weave<E>(
   }
 
   turns: [Packet; 2] = if kind == :out { [:top, :bottom] } else { [:bottom, :top] }
-  var sources = List.filled_by(size, place => turns[place % 2])
+  var packets = List.filled_by(size, place => turns[place % 2])
   for place in 0..size - 1 {
-    if fumbles(clumsiness, below) { sources.swap(place, place + 1) }
+    if fumbles(clumsiness, below) { packets.swap(place, place + 1) }
   }
 
-  sources
+  packets
 }
 
 fn choose_clumps<E>(

@@ -9,7 +9,7 @@ import ./moves { ClumpSize, Move, Packet, PileCount }
 pub spec fn is_possible(move: Move, size: Int) -> Bool {
   match move {
     :cut(count) => count <= size
-    :riffle(sources) => sources.size == size
+    :riffle(packets) => packets.size == size
     :overhand(clumps) | :pile_deal(_, clumps) => clumps.sum() == size
   }
 }
@@ -24,27 +24,28 @@ pub spec fn after_move<T: Exact>(move: Move, deck: [T]) -> [T] {
   if not is_possible(move, deck.size) { return deck }
   match move {
     :cut(count) => deck[count..] + deck[..count]
-    :riffle(sources) => riffled(deck, sources)
+    :riffle(packets) => riffled(deck, packets)
     :overhand(clumps) => pile(deck, 1, clumps, 0)
     :pile_deal(pile_count, clumps) => stacked_piles(deck, pile_count, clumps, pile_count)
   }
 }
 
-pub spec fn riffled<T: Exact>(deck: [T], sources: [Packet]) -> [T] {
-  require sources.size == deck.size
+pub spec fn riffled<T: Exact>(deck: [T], packets: [Packet]) -> [T] {
+  require packets.size == deck.size
 
-  top_size = sources.count(source => source == :top)
-  woven(deck[..top_size], deck[top_size..], sources)
+  top_size = packets.count(packet => packet == :top)
+  interleaved(deck[..top_size], deck[top_size..], packets)
 }
 
-// The bottom item of the packet that's named last falls first, and the rest land on it.
-pub spec fn woven<T: Exact>(top: [T], bottom: [T], sources: [Packet]) -> [T] {
-  source = sources.last() else return []
-  above = sources[..sources.size - 1]
-  if source == :top and top.size > 0 {
-    woven(top[..top.size - 1], bottom, above) + [top[top.size - 1]]
-  } else if source == :bottom and bottom.size > 0 {
-    woven(top, bottom[..bottom.size - 1], above) + [bottom[bottom.size - 1]]
+// `packets` names the one that each place is filled from. The bottom item of the packet that's
+// named last falls first, and the rest land on it.
+pub spec fn interleaved<T: Exact>(top: [T], bottom: [T], packets: [Packet]) -> [T] {
+  packet = packets.last() else return []
+  above = packets[..packets.size - 1]
+  if packet == :top and top.size > 0 {
+    interleaved(top[..top.size - 1], bottom, above) + [top[top.size - 1]]
+  } else if packet == :bottom and bottom.size > 0 {
+    interleaved(top, bottom[..bottom.size - 1], above) + [bottom[bottom.size - 1]]
   } else {
     []
   }
@@ -78,14 +79,14 @@ pub spec fn stacked_piles<T: Exact>(
 }
 
 // Pulling the two packets back out of the riffled deck, and stacking them, gives the deck again.
-pub spec fn keeps_packets_in_order<T: Exact>(deck: [T], sources: [Packet], mixed: [T]) -> Bool {
-  mixed.size == sources.size
-    and identical(items_from(:top, sources, mixed) + items_from(:bottom, sources, mixed), deck)
+pub spec fn keeps_packets_in_order<T: Exact>(deck: [T], packets: [Packet], mixed: [T]) -> Bool {
+  mixed.size == packets.size
+    and identical(items_from(:top, packets, mixed) + items_from(:bottom, packets, mixed), deck)
 }
 
 // The items of a riffled deck that came from one packet, in the order that they now have.
-pub spec fn items_from<T: Exact>(packet: Packet, sources: [Packet], mixed: [T]) -> [T] {
-  if sources.size == 0 or mixed.size == 0 { return [] }
-  above = items_from(packet, sources[..sources.size - 1], mixed[..mixed.size - 1])
-  if sources[sources.size - 1] == packet { above + [mixed[mixed.size - 1]] } else { above }
+pub spec fn items_from<T: Exact>(packet: Packet, packets: [Packet], mixed: [T]) -> [T] {
+  if packets.size == 0 or mixed.size == 0 { return [] }
+  above = items_from(packet, packets[..packets.size - 1], mixed[..mixed.size - 1])
+  if packets[packets.size - 1] == packet { above + [mixed[mixed.size - 1]] } else { above }
 }

@@ -49,9 +49,16 @@ proof fn move_ignores_items<T: Exact>(move: Move, items: [T], places: [Int], dec
   claim comes_from(items, after_move(move, places), after_move(move, deck))
 
   if is_possible(move, deck.size) {
-    if move is :riffle(sources) {
-      cut = sources.count(source => source == :top)
-      weaving_ignores_items(sources, items, places[..cut], deck[..cut], places[cut..], deck[cut..])
+    if move is :riffle(packets) {
+      cut = packets.count(packet => packet == :top)
+      interleaving_ignores_items(
+        packets,
+        items,
+        places[..cut],
+        deck[..cut],
+        places[cut..],
+        deck[cut..],
+      )
     }
 
     if move is :overhand(clumps) { pile_ignores_items(1, clumps, 0, items, places, deck) }
@@ -61,8 +68,8 @@ proof fn move_ignores_items<T: Exact>(move: Move, items: [T], places: [Int], dec
   }
 }
 
-proof fn weaving_ignores_items<T: Exact>(
-  sources: [Packet],
+proof fn interleaving_ignores_items<T: Exact>(
+  packets: [Packet],
   items: [T],
   top_places: [Int],
   top: [T],
@@ -70,12 +77,16 @@ proof fn weaving_ignores_items<T: Exact>(
   bottom: [T],
 ) {
   require comes_from(items, top_places, top), comes_from(items, bottom_places, bottom)
-  claim comes_from(items, woven(top_places, bottom_places, sources), woven(top, bottom, sources))
+  claim comes_from(
+    items,
+    interleaved(top_places, bottom_places, packets),
+    interleaved(top, bottom, packets),
+  )
 
-  if sources.last() is some(source) {
-    above = sources[..sources.size - 1]
-    if source == :top and top.size > 0 {
-      weaving_ignores_items(
+  if packets.last() is some(packet) {
+    above = packets[..packets.size - 1]
+    if packet == :top and top.size > 0 {
+      interleaving_ignores_items(
         above,
         items,
         top_places[..top.size - 1],
@@ -85,8 +96,8 @@ proof fn weaving_ignores_items<T: Exact>(
       )
     }
 
-    if source == :bottom and bottom.size > 0 {
-      weaving_ignores_items(
+    if packet == :bottom and bottom.size > 0 {
+      interleaving_ignores_items(
         above,
         items,
         top_places,
@@ -150,42 +161,42 @@ proof fn stacking_ignores_items<T: Exact>(
 pub proof fn every_riffle_keeps_packets<T: Exact>(made: [Move], items: [T]) {
   require every move in made { is_possible(move, items.size) }
   claim every at, move in made {
-    if move is :riffle(sources) {
+    if move is :riffle(packets) {
       keeps_packets_in_order(
         after_moves(made[..at], items),
-        sources,
+        packets,
         after_moves(made[..at + 1], items),
       )
     }
   } by {
     moves_keep_size(made[..at], items)
-    if made[at] is :riffle(sources) {
-      riffle_keeps_packets(after_moves(made[..at], items), sources)
+    if made[at] is :riffle(packets) {
+      riffle_keeps_packets(after_moves(made[..at], items), packets)
     }
   }
 }
 
-pub proof fn riffle_keeps_packets<T: Exact>(deck: [T], sources: [Packet]) {
-  require sources.size == deck.size
-  claim keeps_packets_in_order(deck, sources, riffled(deck, sources))
+pub proof fn riffle_keeps_packets<T: Exact>(deck: [T], packets: [Packet]) {
+  require packets.size == deck.size
+  claim keeps_packets_in_order(deck, packets, riffled(deck, packets))
 
-  top_size = sources.count(source => source == :top)
-  weaving_keeps_packets(deck[..top_size], deck[top_size..], sources)
+  top_size = packets.count(packet => packet == :top)
+  interleaving_keeps_packets(deck[..top_size], deck[top_size..], packets)
 }
 
-proof fn weaving_keeps_packets<T: Exact>(top: [T], bottom: [T], sources: [Packet]) {
-  require top.size == sources.count(source => source == :top)
-  require top.size + bottom.size == sources.size
-  claim woven(top, bottom, sources).size == sources.size
-  claim identical(items_from(:top, sources, woven(top, bottom, sources)), top)
-  claim identical(items_from(:bottom, sources, woven(top, bottom, sources)), bottom)
+proof fn interleaving_keeps_packets<T: Exact>(top: [T], bottom: [T], packets: [Packet]) {
+  require top.size == packets.count(packet => packet == :top)
+  require top.size + bottom.size == packets.size
+  claim interleaved(top, bottom, packets).size == packets.size
+  claim identical(items_from(:top, packets, interleaved(top, bottom, packets)), top)
+  claim identical(items_from(:bottom, packets, interleaved(top, bottom, packets)), bottom)
 
-  if sources.last() is some(source) {
-    above = sources[..sources.size - 1]
-    if source == :top {
-      weaving_keeps_packets(top[..top.size - 1], bottom, above)
+  if packets.last() is some(packet) {
+    above = packets[..packets.size - 1]
+    if packet == :top {
+      interleaving_keeps_packets(top[..top.size - 1], bottom, above)
     } else {
-      weaving_keeps_packets(top, bottom[..bottom.size - 1], above)
+      interleaving_keeps_packets(top, bottom[..bottom.size - 1], above)
     }
   }
 }
@@ -194,20 +205,20 @@ proof fn weaving_keeps_packets<T: Exact>(top: [T], bottom: [T], sources: [Packet
 pub proof fn alternating_places<T: Exact>(
   top: [T],
   bottom: [T],
-  sources: [Packet],
+  packets: [Packet],
   top_begins: Bool,
 ) {
-  require top.size + bottom.size == sources.size
-  require top.size == (sources.size + Int(top_begins)) / 2
-  require every place, source in sources { (source == :top) == ((place % 2 == 0) == top_begins) }
-  claim woven(top, bottom, sources).size == sources.size
-  claim every place, item in woven(top, bottom, sources) {
-    identical(item, if sources[place] == :top { top[place / 2] } else { bottom[place / 2] })
+  require top.size + bottom.size == packets.size
+  require top.size == (packets.size + Int(top_begins)) / 2
+  require every place, packet in packets { (packet == :top) == ((place % 2 == 0) == top_begins) }
+  claim interleaved(top, bottom, packets).size == packets.size
+  claim every place, item in interleaved(top, bottom, packets) {
+    identical(item, if packets[place] == :top { top[place / 2] } else { bottom[place / 2] })
   }
 
-  if sources.last() is some(source) {
-    above = sources[..sources.size - 1]
-    if source == :top {
+  if packets.last() is some(packet) {
+    above = packets[..packets.size - 1]
+    if packet == :top {
       alternating_places(top[..top.size - 1], bottom, above, top_begins)
     } else {
       alternating_places(top, bottom[..bottom.size - 1], above, top_begins)
@@ -223,7 +234,7 @@ proof fn moves_keep_size<T: Exact>(made: [Move], items: [T]) {
     moves_keep_size(earlier, items)
     deck = after_moves(earlier, items)
     if is_possible(move, deck.size) {
-      if move is :riffle(sources) { riffle_keeps_packets(deck, sources) }
+      if move is :riffle(packets) { riffle_keeps_packets(deck, packets) }
 
       // An overhand shuffle is a deal onto one pile.
       if move is :overhand(clumps) { piles_hold_deck(deck, 1, clumps) }

@@ -11,11 +11,11 @@ pub fn make_move(move: Move, take deck: List<u8>) -> List<u8> {
       for _ in 0..count { deck.push(deck.remove(0)) }
       deck
     }
-    :riffle(sources) => {
+    :riffle(packets) => {
       // The cards fall from the bottom of each packet.
-      var bottom = deck.split_off(sources.count(source => source == :top)), fallen = List<u8>()
-      for source in sources.reversed() {
-        card = if source == :top { deck.pop() } else { bottom.pop() }
+      var bottom = deck.split_off(packets.count(packet => packet == :top)), fallen = List<u8>()
+      for packet in packets.reversed() {
+        card = if packet == :top { deck.pop() } else { bottom.pop() }
         fallen.insert(0, card else panic("that packet is empty"))
       }
 
@@ -49,13 +49,13 @@ pub fn choose_move(step: Step, size: Size, edit dice: Dice) -> Move {
       :cut(if places.size > 1 { places[dice.below(places.size)] } else { places.first() else 0 })
     }
     :riffle(clumsiness) => {
-      var sources = List<Packet>()
+      var packets = List<Packet>()
       for clump in choose_clumps(clumsiness, size, edit dice) {
         packet = [Packet.top, :bottom][dice.below(2)]
-        for _ in 0..clump { sources.push(packet) }
+        for _ in 0..clump { packets.push(packet) }
       }
 
-      :riffle(sources)
+      :riffle(packets)
     }
     :overhand(clumsiness) => :overhand(choose_clumps(clumsiness, size, edit dice))
     :pile_deal(piles, clumsiness) => :pile_deal(piles, choose_clumps(clumsiness, size, edit dice))
