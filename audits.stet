@@ -140,7 +140,7 @@ fn finding_for(sign: Sign, tally: [Size], trials: Size, fair: FairDeck) -> Findi
 }
 
 // Whether each sign's tally counts these decks, each exactly once and under its true value.
-pub spec fn Audit.counts(self, decks: [List<Size>]) -> Bool {
+pub spec fn Audit.has_tallied(self, decks: [List<Size>]) -> Bool {
   @trials == decks.size and every sign: Sign {
     finding = @finding(sign)
     finding.sign == sign
@@ -151,7 +151,10 @@ pub spec fn Audit.counts(self, decks: [List<Size>]) -> Bool {
   }
 }
 
-pub spec fn Tallies.counts(self, decks: [List<Size>]) -> Bool {
+// This is the earlier name of `has_tallied`, which users' claims may have.
+pub spec fn Audit.counts(self, decks: [List<Size>]) -> Bool { @has_tallied(decks) }
+
+pub spec fn Tallies.has_tallied(self, decks: [List<Size>]) -> Bool {
   @trials == decks.size and every sign: Sign {
     every value in 0..@size + 1 {
       @count(sign, value) == decks.count(deck => sign.value_for(deck) == value)

@@ -33,10 +33,10 @@ internal fn FairDeck.new(size: Size) -> FairDeck {
 
 // Returns the chance of each value of the sign, from 0 to the number of items.
 pub fn FairDeck.chances(self, sign: Sign) -> List<F64> {
-  @counts(sign).map(count => rounded(count, @total))
+  @orders_by_value(sign).map(count => rounded(count, @total))
 }
 
-pub fn FairDeck.average(self, sign: Sign) -> F64 { average_of(@counts(sign)) }
+pub fn FairDeck.average(self, sign: Sign) -> F64 { average_of(@orders_by_value(sign)) }
 
 // Returns the largest difference, over all values, between the share of the tally that's at or
 // below that value and this deck's chance of that.
@@ -45,7 +45,7 @@ internal fn FairDeck.gap(self, sign: Sign, tally: [Size], trials: Size) -> F64 {
 
   // Both shares are multiplied by `trials * @total`, which makes them whole numbers.
   var difference = Integer.from_int(0), widest = Integer.from_int(0)
-  for value, count in @counts(sign) {
+  for value, count in @orders_by_value(sign) {
     difference = difference.add(@total.mul_int(tally[value])).sub(count.mul_int(trials))
     if difference.abs().compare(widest) > 0 { widest = difference.abs() }
   }
@@ -53,7 +53,8 @@ internal fn FairDeck.gap(self, sign: Sign, tally: [Size], trials: Size) -> F64 {
   rounded(widest, @total.mul_int(trials))
 }
 
-fn FairDeck.counts(self, sign: Sign) -> [Integer] {
+// Returns how many orders have each value of the sign.
+fn FairDeck.orders_by_value(self, sign: Sign) -> [Integer] {
   match sign {
     // Turning a deck over swaps these two signs, so each value is as common in both.
     :neighbors | :swapped_neighbors => @by_neighbors

@@ -103,11 +103,11 @@ fn shuffle_each<E>(
 fn audit_decks(decks: [List<Size>], fair: FairDeck) -> Audit {
   proved require fair.size >= 1
   proved require are_decks(decks, fair.size)
-  claim result.size == fair.size and result.counts(decks)
+  claim result.size == fair.size and result.has_tallied(decks)
 
   var tallies = Tallies.new(fair.size)
   for at, deck in decks {
-    invariant tallies.size == fair.size and tallies.counts(decks[..at])
+    invariant tallies.size == fair.size and tallies.has_tallied(decks[..at])
 
     tallies.add(deck)
   }
@@ -137,7 +137,7 @@ spec fn decks_after(repeats: Int, size: Int, trials: Int) -> [List<Size>] {
 spec fn fell_short_before(repeats: Int, size: Int, trials: Int, max_gap: F64) -> Bool {
   every fewer in 0..repeats {
     audit_decks.calls[fewer].result is some(earlier)
-      and earlier.counts(decks_after(fewer, size, trials))
+      and earlier.has_tallied(decks_after(fewer, size, trials))
       and not (earlier.worst().gap <= max_gap)
   }
 }
@@ -149,5 +149,5 @@ spec fn ends_search(found: Audit, repeats: Int, size: Int, trials: Int, max_gap:
     and fell_short_before(repeats, size, trials, max_gap)
     and found.size == size
     and found.trials == trials
-    and found.counts(decks_after(repeats, size, trials))
+    and found.has_tallied(decks_after(repeats, size, trials))
 }

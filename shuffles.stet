@@ -177,7 +177,7 @@ pub fn audit<E>(routine: [Step], size: Size, trials: Size, below: fn(Limit) -> I
   claim if size == 0 or trials == 0 { fails Refusal and plan never called }
   claim before plan(planned, items, _) { planned == routine and items == size }
   claim if succeeds {
-    result.size == size and result.trials == trials and result.counts(planned_orders())
+    result.size == size and result.trials == trials and result.has_tallied(planned_orders())
   }
 
   if size == 0 { fail Refusal.no_items }
@@ -185,7 +185,9 @@ pub fn audit<E>(routine: [Step], size: Size, trials: Size, below: fn(Limit) -> I
 
   var tallies = Tallies.new(size)
   for trial in 0..trials {
-    invariant tallies.size == size and tallies.trials == trial and tallies.counts(planned_orders())
+    invariant tallies.size == size
+      and tallies.trials == trial
+      and tallies.has_tallied(planned_orders())
 
     tallies.add(plan(routine, size, below).order)
   }
