@@ -1,7 +1,6 @@
 #!/bin/sh
-# A user's release checks the package's generic code again, for their own items and random numbers,
-# and without the package's longer proofs. So this releases every generic call with many kinds of
-# each.
+# Releases every generic call with many kinds of item and many sources of numbers. The top of
+# orders.stet says why a user's release can refuse what the package's own proof accepts.
 set -eu
 
 . test/helpers/new_project.sh
