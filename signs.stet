@@ -32,12 +32,10 @@ pub fn values_in(order: [Size]) -> [Size; 5] {
 
 // What each sign means for a deck in this order. Only claims use this.
 pub spec fn Sign.value_for(self, order: [Size]) -> Int {
-  below_top = range_list(1, order.size)
   match self {
-    :neighbors => below_top.count(at => survivors.follows_neighbor(order, at))
-    :swapped_neighbors => below_top.count(at => order[at - 1] == order[at] + 1)
-    :rising_sequences =>
-      range_list(0, order.size).count(item => survivors.starts_sequence(order, item))
+    :neighbors => survivors.neighbors_in(order)
+    :swapped_neighbors => survivors.swapped_neighbors_in(order)
+    :rising_sequences => survivors.rising_sequences_in(order)
     :top_item_place => order.find_where(item => item == 0) else -1
     :bottom_item_place => order.find_where(item => item == order.size - 1) else -1
   }

@@ -25,9 +25,9 @@ pub fn count_in(order: [Size]) -> Survivors {
   var neighbors = 0, swapped_neighbors = 0, runs = 0, longest_run = 0, stretch = 1
   for place in 1..order.size {
     invariant neighbors == range_list(1, place).count(at => follows_neighbor(order, at))
-    invariant swapped_neighbors == range_list(1, place).count(at => order[at - 1] == order[at] + 1)
-    invariant runs == range_list(1, place)
-      .count(at => follows_neighbor(order, at) and not follows_neighbor(order, at - 1))
+    invariant swapped_neighbors
+      == range_list(1, place).count(at => follows_swapped_neighbor(order, at))
+    invariant runs == range_list(1, place).count(at => starts_run(order, at))
     invariant if order.size > 0 { stretch == stretch_to(order, place - 1) }
     invariant is_longest_run(order, place, longest_run)
 
@@ -66,18 +66,39 @@ fn count_rising_sequences(places: [Size]) -> Size {
 
 // Whether these are the true counts for a deck in this order.
 pub spec fn Survivors.describes(self, order: [Size]) -> Bool {
-  below_top = range_list(1, order.size)
-  @neighbors == below_top.count(at => follows_neighbor(order, at))
-    and @swapped_neighbors == below_top.count(at => order[at - 1] == order[at] + 1)
-    and @runs
-      == below_top.count(at => follows_neighbor(order, at) and not follows_neighbor(order, at - 1))
+  @neighbors == neighbors_in(order)
+    and @swapped_neighbors == swapped_neighbors_in(order)
+    and @runs == range_list(1, order.size).count(at => starts_run(order, at))
     and is_longest_run(order, order.size, @longest_run)
-    and @rising_sequences == range_list(0, order.size).count(item => starts_sequence(order, item))
+    and @rising_sequences == rising_sequences_in(order)
+}
+
+// These three counts are also signs that an audit looks at.
+pub spec fn neighbors_in(order: [Size]) -> Int {
+  range_list(1, order.size).count(at => follows_neighbor(order, at))
+}
+
+pub spec fn swapped_neighbors_in(order: [Size]) -> Int {
+  range_list(1, order.size).count(at => follows_swapped_neighbor(order, at))
+}
+
+pub spec fn rising_sequences_in(order: [Size]) -> Int {
+  range_list(0, order.size).count(item => starts_sequence(order, item))
 }
 
 // Whether the item at this place is still just below the one that it began below.
 pub spec fn follows_neighbor(order: [Size], at: Int) -> Bool {
   0 < at < order.size and order[at] == order[at - 1] + 1
+}
+
+// Whether the item at this place is now just below the one that it began just above.
+pub spec fn follows_swapped_neighbor(order: [Size], at: Int) -> Bool {
+  0 < at < order.size and order[at - 1] == order[at] + 1
+}
+
+// Whether the item at this place and the one above it are the first two of a run.
+pub spec fn starts_run(order: [Size], at: Int) -> Bool {
+  follows_neighbor(order, at) and not follows_neighbor(order, at - 1)
 }
 
 // How many items end at this place that are just as they were.
