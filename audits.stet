@@ -37,7 +37,7 @@ pub type Audit {
   // There's one for each sign, in the order of `Sign.all`.
   pub readonly findings: List<Finding>,
 }
-  claim @findings.size == 5
+  claim @findings.size == Sign.all.size
 
 pub Audit is Equal
 
@@ -47,7 +47,7 @@ pub fn Audit.finding(self, sign: Sign) -> read Finding { @findings[Int(sign)] }
 pub fn Audit.worst(self) -> read Finding {
   claim every finding in @findings { not (finding.gap > result.gap) }
 
-  @findings.max_by(finding => finding.gap) else panic("there are five signs")
+  @findings.max_by(finding => finding.gap) else panic("each sign has a finding")
 }
 
 // Returns how large a gap may be put down to luck.
@@ -90,7 +90,7 @@ pub fn margin_for(trials: Size) -> F64 { 2.0 / F64(trials).sqrt() }
 // An audit that's under way. It keeps no decks, so it doesn't grow with its trials.
 pub type Tallies { pub readonly size: Size, pub readonly trials: Size, by_sign: List<List<Size>> }
   // Every trial is counted exactly once for each sign.
-  claim @by_sign.size == 5
+  claim @by_sign.size == Sign.all.size
   claim every tally in @by_sign { tally.size == @size + 1 and tally.sum() == @trials }
 
 pub fn Tallies.new(size: Size) -> Tallies {
@@ -112,7 +112,8 @@ pub fn Tallies.add(edit self, order: [Size]) {
     }
   }
 
-  for at, value in signs.values_in(order) { @by_sign[at][value] += 1 }
+  values = signs.values_in(order)
+  for sign in Sign.all { @by_sign[Int(sign)][values.of(sign)] += 1 }
   @trials += 1
 }
 

@@ -1,7 +1,7 @@
 // The five signs of leftover order that an audit looks at.
 
 import ./orders
-import ./survivors
+import ./survivors { Survivors }
 
 // Each has a value from 0 to the number of items. The first three are counted as in Survivors.
 pub table Sign      | title: Str {
@@ -13,21 +13,27 @@ pub table Sign      | title: Str {
   bottom_item_place | "Bottom item's place"
 }
 
-// Returns each sign's value for a deck in this order, as the signs are listed.
-pub fn values_in(order: [Size]) -> [Size; 5] {
+// Each sign's value for one deck. They're found together, since three come from the same count.
+pub type SignValues { counts: Survivors, top_item_place: Size, bottom_item_place: Size }
+
+pub fn values_in(order: [Size]) -> SignValues {
   proved require order.size >= 1 and orders.is_order(order)
-  claim every value in result { value <= order.size }
-  claim every sign: Sign { result[Int(sign)] == sign.value_for(order) }
+  claim every sign: Sign { result.of(sign) <= order.size }
+  claim every sign: Sign { result.of(sign) == sign.value_for(order) }
 
   counts = survivors.count_in(order)
   places = orders.inverse(order)
-  [
-    counts.neighbors,
-    counts.swapped_neighbors,
-    counts.rising_sequences,
-    places[0],
-    places[order.size - 1],
-  ]
+  SignValues { counts, top_item_place: places[0], bottom_item_place: places[order.size - 1] }
+}
+
+pub fn SignValues.of(self, sign: Sign) -> Size {
+  match sign {
+    :neighbors => @counts.neighbors
+    :swapped_neighbors => @counts.swapped_neighbors
+    :rising_sequences => @counts.rising_sequences
+    :top_item_place => @top_item_place
+    :bottom_item_place => @bottom_item_place
+  }
 }
 
 // What each sign means for a deck in this order. Only claims use this.
