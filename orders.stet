@@ -37,7 +37,7 @@ pub fn inverse(order: [Size]) -> List<Size> {
 // Fills each place with the item that was at `origins[place]`. `destinations` is the inverse, and
 // says where the item at each place has to go. It only swaps, so the items needn't be ones that can
 // be copied.
-pub fn rearrange<T>(edit items: [T], take origins: List<Size>, take destinations: List<Size>) {
+pub fn rearrange<T>(edit items: [T], take destinations: List<Size>, take origins: List<Size>) {
   require items.size == origins.size, items.size == destinations.size
   proved require are_inverses(origins, destinations)
   claim terminates

@@ -65,7 +65,7 @@ pub fn Record.apply<T>(self, take items: List<T>) -> List<T> fails WrongSize {
   claim if succeeds { identical(result, after_moves(@moves, old items)) }
 
   if items.size != @order.size { fail WrongSize { record_size: @order.size } }
-  orders.rearrange(edit items, origins: @order, destinations: orders.inverse(@order))
+  orders.rearrange(edit items, destinations: orders.inverse(@order), origins: @order)
   proof table_model.moves_ignore_items(@moves, old items)
   items
 }
@@ -81,7 +81,7 @@ pub fn Record.undo<T>(self, take items: List<T>) -> List<T> fails WrongSize {
   claim if succeeds { identical(after_moves(@moves, result), old items) }
 
   if items.size != @order.size { fail WrongSize { record_size: @order.size } }
-  orders.rearrange(edit items, origins: orders.inverse(@order), destinations: @order)
+  orders.rearrange(edit items, destinations: @order, origins: orders.inverse(@order))
   proof table_model.moves_ignore_items(@moves, items)
   items
 }
