@@ -14,7 +14,7 @@
 9. An audit of four trials or fewer says in its verdict that they're too few to catch anything.
 10. The repeats needed meet my gap, and no fewer did on those same decks.
 11. The same random numbers give the same shuffles, figures and repeats. After a change to the
-    package they still do, no slower, and the routines and moves that I saved read back as they were.
+    package they still do, no slower, and my saved routines and moves read back as they were.
 12. A program that uses the package as README.md describes can be released, for any type of item
     that doesn't say `must finish`, and its release gives the same answers.
 
